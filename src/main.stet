@@ -1,25 +1,76 @@
-// weathervane SENSORS
+// weathervane SENSORS DIRECTIONS [--budget STEPS]
 //
 // Designs one painted ring and its sensor positions, so that only one sensor changes at each step.
 import cli
 import io
-import ./readings { SensorCount }
+import system
+import ./designer { NoDesign, Obstacle }
+import ./readings { SensorCount, max_sensors }
 import ./report
 
+// A wrong command line exits with 2.
+const exit_impossible: u8 = 1
+const exit_gave_up: u8 = 3
 const exit_output_lost: u8 = 4
 
 // Designs a weathervane's painted ring, so that only one sensor changes at each step.
 data Options {
-  sensors: SensorCount,  // how many sensors to space evenly around the ring
+  sensors: SensorCount,        // how many sensors to space evenly around the ring
+  directions: DirectionCount,  // how many directions to tell apart
+  budget: Size = 10_000_000,   // give up after this many search steps
 }
 
-Options is cli.Cli { sensors as "SENSORS" }
+type DirectionCount = Int where it >= 1
+
+Options is cli.Cli {
+  sensors as "SENSORS", directions as "DIRECTIONS", budget as "--budget STEPS"
+}
 
 fn main() -> u8 {
   options = cli.read<Options>("weathervane") catch e { return cli.report(e) }
-  io.with_stdout(add => add(report.sensor_angles(options.sensors))) catch e {
-    return io.report(exit_output_lost, "weathervane: the output is incomplete: {e}")
+  design = designer.design(options.sensors, options.directions, options.budget) catch e {
+    return report_no_design(options, e)
+  }
+
+  io.with_stdout(add => add(report.describe(design))) catch e {
+    return report_error(exit_output_lost, "the output is incomplete: {e}")
   }
 
   0
+}
+
+fn report_no_design(options: Options, reason: NoDesign) -> u8 {
+  match reason {
+    :impossible(obstacle) => {
+      why = explain(options.sensors, obstacle)
+      report_error(exit_impossible, "no such ring exists: {why}. {advice(options.directions)}")
+    }
+    :gave_up(steps) => {
+      spent = steps.with_noun("search step", "search steps")
+      report_error(exit_gave_up, "gave up after {spent}. A larger --budget may find a ring.")
+    }
+  }
+}
+
+fn explain(sensors: SensorCount, obstacle: Obstacle) -> Text {
+  given = "with {sensors.with_noun("sensor", "evenly spaced sensors")}"
+  match obstacle {
+    :too_many(0) => "{given}, no number of directions works"
+    :too_many(most) => "{given}, there can be at most {most} directions"
+    :not_a_multiple(factor) => "{given}, the number of directions has to be a multiple of {factor}"
+    :no_chain => "{given}, the search ruled out every chain"
+  }
+}
+
+fn advice(directions: DirectionCount) -> Text {
+  counts = designer.suitable_sensor_counts(directions).map(sensors => "{sensors}")
+  if counts.is_empty() {
+    return "No number of sensors up to {max_sensors} gives {directions}."
+  }
+
+  "Numbers of sensors that give {directions}: {counts.join(", ")}."
+}
+
+fn report_error(exit_code: u8, message: Str) -> u8 {
+  io.report(exit_code, "weathervane: {system.unquoted_line(message)}")
 }

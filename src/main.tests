@@ -3,15 +3,61 @@ import server/scenarios { CommandResult, run_command }
 
 fn with_tool(scene: fn()) { scenarios.run(main, autostart: false, scene) }
 
-test "spaces the sensors evenly" with scenarios {
+const three_sensors = """
+  3 sensors, 6 directions, 60.000 degrees apart
+  Found in 2 search steps. All angles run clockwise, as seen from above.
+
+  SENSORS
+  Fix them to the mast, at these angles from north. A sensor reads 1 over paint.
+  sensor  degrees
+       0    0.000
+       1  120.000
+       2  240.000
+
+  DECODING TABLE
+  Sensor 0 is the rightmost digit. A reading that isn't listed means a fault.
+  reading  direction  degrees
+      001          0    0.000
+      010          2  120.000
+      011          1   60.000
+      100          4  240.000
+      101          5  300.000
+      110          3  180.000
+
+  """
+
+test "prints a whole design" with scenarios {
   with_tool(() => {
-    expect run_command("3").stdout.ends_with("     0    0.000\n     1  120.000\n     2  240.000\n")
+    expect run_command("3 6") == CommandResult { stdout: three_sensors }
   })
 }
 
-test "refuses a number of sensors that's out of range" with scenarios {
+table Refusal | arguments: Str | message: Str {
+  uneven      | "9 16"         | "with 9 evenly spaced sensors, the number of directions has to be a multiple of 18. Numbers of sensors that give 16: 8."
+  too_many    | "6 360"        | "with 6 evenly spaced sensors, there can be at most 48 directions. Numbers of sensors that give 360: 9, 10, 12."
+  opposite    | "2 4"          | "with 2 evenly spaced sensors, no number of directions works. No number of sensors up to 12 gives 4."
+  just_one    | "1 1"          | "with 1 sensor, the number of directions has to be a multiple of 2. No number of sensors up to 12 gives 1."
+}
+
+test "says why no ring exists" with scenarios {
+  refusal = each(Refusal.all)
+  stderr = "weathervane: no such ring exists: {refusal.message}\n"
   with_tool(() => {
-    refused = run_command(each("0", "13", "-1", "many", ""))
+    expect run_command(refusal.arguments) == CommandResult { exit_code: 1, stderr }
+  })
+}
+
+test "says when it gives up" with scenarios {
+  stderr = "weathervane: gave up after 100 search steps. A larger --budget may find a ring.\n"
+  with_tool(() => {
+    expect run_command("12 3960 --budget 100") == CommandResult { exit_code: 3, stderr }
+  })
+}
+
+test "refuses a wrong command line" with scenarios {
+  arguments = each("0 6", "13 26", "-1 6", "many 6", "", "3", "3 0", "3 -6", "3 6 --budget -1")
+  with_tool(() => {
+    refused = run_command(arguments)
     expect refused.exit_code == 2 and refused.stdout == ""
   })
 }

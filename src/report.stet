@@ -1,11 +1,40 @@
 // Writes a design as text for the person who builds it.
-import ./readings { SensorCount }
+import ./designer { Design }
+import ./readings { Reading, SensorCount }
+import ./ring { Ring }
 
-pub fn sensor_angles(sensors: SensorCount) -> Text {
+pub fn describe(design: Design) -> Text {
+  [summary(design), sensor_angles(design.ring.sensors), decoding_table(design.ring)].join("\n")
+}
+
+fn summary(design: Design) -> Text {
+  directions = design.ring.cells.size
+  """
+    {design.ring.sensors.with_noun("sensor", "sensors")}, {directions} directions, {degrees(1, directions).trim()} degrees apart
+    Found in {design.steps} search steps. All angles run clockwise, as seen from above.
+
+    """
+}
+
+fn sensor_angles(sensors: SensorCount) -> Text {
   var text = "SENSORS\n"
   text.add("Fix them to the mast, at these angles from north. A sensor reads 1 over paint.\n")
   text.add("sensor  degrees\n")
   for sensor in 0..sensors { text.add("{right(sensor, 6)}  {degrees(sensor, sensors)}\n") }
+  text
+}
+
+fn decoding_table(ring: Ring) -> Text {
+  width = max(ring.sensors, "reading".size)
+  var text = "DECODING TABLE\n"
+  text.add("Sensor 0 is the rightmost digit. A reading that isn't listed means a fault.\n")
+  text.add("{"reading".pad_start(width)}  direction  degrees\n")
+  for reading in 0..1 << ring.sensors {
+    direction = ring.decode(Reading(reading)) else continue
+    digits = reading.to_radix(2, ring.sensors).pad_start(width)
+    text.add("{digits}  {right(direction, 9)}  {degrees(direction, ring.cells.size)}\n")
+  }
+
   text
 }
 

@@ -19,8 +19,17 @@ expect_text() {
   grep -qF -- "$2" "$1" || { echo "expected '$2' in $1, but got: $(cat "$1")"; exit 1; }
 }
 
-expect_exit 0 "$PROGRAM" 9
+expect_exit 0 "$PROGRAM" 9 360
 expect_text out '     8  320.000'
+
+expect_exit 1 "$PROGRAM" 9 100
+expect_text err 'no such ring exists'
+
+expect_exit 3 "$PROGRAM" 9 360 --budget 10
+expect_text err 'gave up after 10 search steps'
+
+expect_exit 4 sh -c '"$PROGRAM" 9 360 > /dev/full'
+expect_text err 'the output is incomplete'
 
 expect_exit 0 "$PROGRAM" --help
 expect_text out usage
