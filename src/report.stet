@@ -1,10 +1,21 @@
 // Writes a design as text for the person who builds it.
+import ./arcs
 import ./designer { Design }
 import ./readings { Reading, SensorCount }
 import ./ring { Ring }
 
+const cells_per_row = 60
+
 pub fn describe(design: Design) -> Text {
-  [summary(design), sensor_angles(design.ring.sensors), decoding_table(design.ring)].join("\n")
+  ring = design.ring
+  sections = [
+    summary(design),
+    drawing(ring.cells),
+    arcs_to_paint(ring.cells),
+    sensor_angles(ring.sensors),
+    decoding_table(ring),
+  ]
+  sections.join("\n")
 }
 
 fn summary(design: Design) -> Text {
@@ -14,6 +25,37 @@ fn summary(design: Design) -> Text {
     Found in {design.steps} search steps. All angles run clockwise, as seen from above.
 
     """
+}
+
+fn drawing(cells: [Bool]) -> Text {
+  var text = "RING\n"
+  text.add("It turns with the vane. Cell 0 is centered under the pointer, and # is paint.\n")
+  text.add("cell  degrees\n")
+  for first in 0..cells.size by cells_per_row {
+    text.add("{right(first, 4)}  {degrees(first, cells.size)}  ")
+    for is_painted in cells[first..].first_items(cells_per_row) {
+      text.push(if is_painted { '#' } else { '.' })
+    }
+
+    text.add("\n")
+  }
+
+  text
+}
+
+// A cell's edges are half a step to each side of its angle, so that a direction such as north is in
+// the middle of its reading, and not on a boundary.
+fn arcs_to_paint(cells: [Bool]) -> Text {
+  half_steps = 2 * cells.size
+  var text = "ARCS TO PAINT\n"
+  text.add("Paint clockwise between these angles from the pointer. An arc may cross 0.\n")
+  text.add("   from       to\n")
+  for arc in arcs.painted_arcs(cells) {
+    from = (2 * arc.first - 1).floor_mod(half_steps)
+    text.add("{degrees(from, half_steps)}  {degrees(2 * arc.last + 1, half_steps)}\n")
+  }
+
+  text
 }
 
 fn sensor_angles(sensors: SensorCount) -> Text {
