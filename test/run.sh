@@ -22,6 +22,10 @@ expect_text() {
 expect_exit 0 "$PROGRAM" 9 360
 expect_text out '     8  320.000'
 
+# The largest design has a line in its table for each direction.
+expect_exit 0 "$PROGRAM" 12 3960
+[ "$(grep -cE '^[01]{12} ' out)" = 3960 ]
+
 expect_exit 1 "$PROGRAM" 9 100
 expect_text err 'no such ring exists'
 
