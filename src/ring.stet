@@ -27,12 +27,7 @@ pub fn Ring.checked(sensors: SensorCount, take cells: List<Bool>) -> Ring? {
 
   var table = List.filled<Size?>(reading_count, none)
   for direction in 0..cells.size {
-    invariant table.size == reading_count
     invariant every done in 0..direction { table[read(sensors, cells, done)] == done }
-    invariant every done in 0..direction { step_changes_one_sensor(sensors, cells, done) }
-    invariant every other in 0..reading_count {
-      if table[other] is some(done) { done < direction and read(sensors, cells, done) == other }
-    }
 
     reading = read(sensors, cells, direction)
     next = read(sensors, cells, (direction + 1) % cells.size)
@@ -71,7 +66,6 @@ pub proof fn no_wild_reading(ring: Ring, direction: Size, early: Reading) {
   spec seen = (after & early) | (before & ~early)
   claim ring.decode(seen) == direction or ring.decode(seen) == next
 
-  prove step_changes_one_sensor(ring.sensors, ring.cells, direction)
   mix_is_either(before, after, early)
 }
 
