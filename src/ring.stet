@@ -10,7 +10,7 @@ pub type Ring {
   pub readonly cells: List<Bool>,
   table: List<Size?>,
 }
-  claim spaces_evenly(@sensors, @cells.size), @table.size == reading_count
+  claim @cells.size > 0, @cells.size % @sensors == 0, @table.size == reading_count
   claim changes_one_sensor(@sensors, @cells)
   claim every direction in 0..@cells.size { @table[read(@sensors, @cells, direction)] == direction }
   claim every reading in 0..reading_count {
@@ -23,7 +23,7 @@ pub type Ring {
 pub fn Ring.checked(sensors: SensorCount, take cells: List<Bool>) -> Ring? {
   claim if result is some(ring) { ring.sensors == sensors and ring.cells == old cells }
 
-  if not spaces_evenly(sensors, cells.size) { return none }
+  if cells.is_empty() or cells.size % sensors != 0 { return none }
 
   var table = List.filled<Size?>(reading_count, none)
   for direction in 0..cells.size {
@@ -74,10 +74,6 @@ proof fn mix_is_either(before: u16, after: u16, early: u16) {
 
   spec seen = (after & early) | (before & ~early)
   claim seen == before or seen == after by bits
-}
-
-fn spaces_evenly(sensors: SensorCount, directions: Size) -> Bool {
-  directions > 0 and directions % sensors == 0
 }
 
 // Returns what the sensors see when the vane points in this direction.
