@@ -19,9 +19,10 @@ pub fn describe(design: Design) -> Text {
 }
 
 fn summary(design: Design) -> Text {
+  sensors = design.ring.sensors.with_noun("sensor", "sensors")
   directions = design.ring.cells.size
   """
-    {design.ring.sensors.with_noun("sensor", "sensors")}, {directions} directions, {degrees(1, directions).trim()} degrees apart
+    {sensors}, {directions} directions, {degrees(1, directions).trim()} degrees apart
     Found in {design.steps} search steps. All angles run clockwise, as seen from above.
 
     """

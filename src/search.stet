@@ -45,7 +45,7 @@ const first_turn_per_necklace = 4
 
 type Progress = closed | dead_end | out_of_steps
 
-// The tables have a slot for every reading, so that the inner loops check no index.
+// The tables have a slot for every reading, so that any Reading is a safe index.
 type Search {
   necklaces: Necklaces,
   steps_left: Size,
