@@ -1,4 +1,6 @@
-// The plain version works on strings of digits, tries every path, and prunes nothing.
+import ./plain_search
+
+// The model works on strings of digits, tries every path, and prunes nothing.
 
 fn rotated(digits: Str, twist: Int) -> Text {
   cut = twist % digits.size
@@ -33,7 +35,7 @@ fn can_finish(path: [Text], length: Size, words: [Text]) -> Bool {
   )
 }
 
-test "finds a chain just when the plain version does, even for odd or excessive lengths" {
+test "finds a chain just when the model does, even for odd or excessive lengths" {
   sensors = SensorCount(each(1..=5))
   length = each(1..=7)
   words = List.filled_by(1 << sensors, reading => reading.to_radix(2, sensors))
@@ -67,4 +69,34 @@ test "a hopeless search stops at its budget" {
   budget = each(0, 1, 1328, 1329, 20_000)
   expect find_chain(Necklaces(12), 332, budget)
     == Attempt { outcome: :out_of_budget, steps: budget }
+}
+
+fn expect_plain_answer(sensors: SensorCount, length: Size, budget: Size) {
+  attempt = find_chain(Necklaces(sensors), length, budget)
+  plain = plain_search.find_chain(sensors, length, budget)
+  expect attempt.steps == plain.steps
+  match plain.outcome {
+    :found(expected) => {
+      :found(chain) = attempt.outcome else panic("the plain version found a chain")
+      expect chain.readings == expected.readings and chain.twist == expected.twist
+    }
+    :no_chain => expect attempt.outcome is :no_chain
+    :out_of_budget => expect attempt.outcome is :out_of_budget
+  }
+}
+
+test "gives the plain version's answer for every length, even an odd or excessive one" {
+  set_time_limit(120s)
+  sensors = SensorCount(each(1..=12))
+  for length in 1..=Necklaces(sensors).longest_chain() + 8 {
+    expect_plain_answer(sensors, length, 20_000)
+  }
+}
+
+test "gives the plain version's answer for any budget" (
+  sensors: SensorCount,
+  length: u16,
+  budget: u16,
+) {
+  expect_plain_answer(sensors, 1 + length % (Necklaces(sensors).longest_chain() + 8), budget)
 }

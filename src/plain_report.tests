@@ -1,0 +1,121 @@
+// Painting and printing as they were before they were tuned. The real program has to print the same
+// text.
+import ./plain_search { Chain }
+import ./readings { SensorCount }
+
+const cells_per_row = 60
+
+pub fn describe(sensors: SensorCount, directions: Size) -> Text {
+  attempt = plain_search.find_chain(sensors, directions / sensors, 20_000)
+  :found(chain) = attempt.outcome else panic("the request has a ring")
+  cells = paint(chain, sensors, directions)
+  sections = [
+    summary(sensors, directions, attempt.steps),
+    drawing(cells),
+    arcs_to_paint(cells),
+    sensor_angles(sensors),
+    decoding_table(sensors, cells),
+  ]
+  sections.join("\n")
+}
+
+fn paint(chain: Chain, sensors: SensorCount, directions: Size) -> List<Bool> {
+  var cells = List.filled(directions, false)
+  for sensor in 0..sensors {
+    bit = sensor * chain.twist % sensors
+    for direction, reading in chain.readings {
+      cell = (sensor * chain.readings.size - direction).floor_mod(directions)
+      cells[cell] = (reading >> bit) & 1 == 1
+    }
+  }
+
+  cells
+}
+
+fn summary(sensor_count: SensorCount, directions: Size, steps: Size) -> Text {
+  sensors = sensor_count.with_noun("sensor", "sensors")
+  """
+    {sensors}, {directions} directions, {degrees(1, directions).trim()} degrees apart
+    Found in {steps} search steps. All angles run clockwise, as seen from above.
+
+    """
+}
+
+fn drawing(cells: [Bool]) -> Text {
+  var text = "RING\n"
+  text.add("It turns with the vane. Cell 0 is centered under the pointer, and # is paint.\n")
+  text.add("cell  degrees\n")
+  for first in 0..cells.size by cells_per_row {
+    text.add("{right(first, 4)}  {degrees(first, cells.size)}  ")
+    for is_painted in cells[first..].first_items(cells_per_row) {
+      text.push(if is_painted { '#' } else { '.' })
+    }
+
+    text.add("\n")
+  }
+
+  text
+}
+
+// A cell's edges are half a step to each side of its angle, so that a direction such as north is in
+// the middle of its reading, and not on a boundary.
+fn arcs_to_paint(cells: [Bool]) -> Text {
+  half_steps = 2 * cells.size
+  var text = "ARCS TO PAINT\n"
+  text.add("Paint clockwise between these angles from the pointer. An arc may cross 0.\n")
+  text.add("   from       to\n")
+  for first, is_painted in cells {
+    if not is_painted or cells[(first - 1).floor_mod(cells.size)] { continue }
+
+    var last = first
+    while cells[(last + 1) % cells.size] { last = (last + 1) % cells.size }
+    from = (2 * first - 1).floor_mod(half_steps)
+    text.add("{degrees(from, half_steps)}  {degrees(2 * last + 1, half_steps)}\n")
+  }
+
+  text
+}
+
+fn sensor_angles(sensors: SensorCount) -> Text {
+  var text = "SENSORS\n"
+  text.add("Fix them to the mast, at these angles from north. A sensor reads 1 over paint.\n")
+  text.add("sensor  degrees\n")
+  for sensor in 0..sensors { text.add("{right(sensor, 6)}  {degrees(sensor, sensors)}\n") }
+  text
+}
+
+fn decoding_table(sensors: SensorCount, cells: [Bool]) -> Text {
+  var table = List.filled<Size?>(1 << sensors, none)
+  for direction in 0..cells.size {
+    var reading = 0
+    for sensor in 0..sensors {
+      cell = (sensor * (cells.size / sensors) - direction).floor_mod(cells.size)
+      if cells[cell] { reading |= 1 << sensor }
+    }
+
+    table[reading] = direction
+  }
+
+  width = max(sensors, "reading".size)
+  var text = "DECODING TABLE\n"
+  text.add("Sensor 0 is the rightmost digit. A reading that isn't listed means a fault.\n")
+  text.add("{"reading".pad_start(width)}  direction  degrees\n")
+  for reading in 0..1 << sensors {
+    direction = table[reading] else continue
+    digits = reading.to_radix(2, sensors).pad_start(width)
+    text.add("{digits}  {right(direction, 9)}  {degrees(direction, cells.size)}\n")
+  }
+
+  text
+}
+
+// Writes a fraction of a full turn in degrees, seven characters wide. The narrowest cell is 0.09
+// degrees, so it takes three places to locate its edges.
+fn degrees(parts: Int, whole: Int) -> Text {
+  require 0 <= parts < whole
+
+  thousandths = (360_000 * parts + whole / 2) / whole
+  "{right(thousandths / 1000, 3)}.{(thousandths % 1000).zero_pad(3)}"
+}
+
+fn right(number: Int, width: Size) -> Text { "{number}".pad_start(width) }
