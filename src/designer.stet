@@ -1,5 +1,5 @@
 // Turns a request into a checked ring, or the reason why there isn't one.
-import ./necklaces { Necklaces }
+import ./necklaces
 import ./readings { SensorCount, max_sensors }
 import ./ring { Ring }
 import ./search { Chain }
@@ -19,12 +19,9 @@ pub fn design(sensors: SensorCount, directions: Int, budget: Size) -> Design {
       and result.steps <= budget
   }
 
-  necklaces = Necklaces(sensors)
-  if counting_obstacle(necklaces, directions) is some(obstacle) {
-    fail NoDesign.impossible(obstacle)
-  }
+  if counting_obstacle(sensors, directions) is some(obstacle) { fail NoDesign.impossible(obstacle) }
 
-  attempt = search.find_chain(necklaces, directions / sensors, budget)
+  attempt = search.find_chain(sensors, directions / sensors, budget)
   chain = match attempt.outcome {
     :found(found) => found
     :no_chain => fail NoDesign.impossible(:no_chain)
@@ -39,17 +36,17 @@ pub fn design(sensors: SensorCount, directions: Int, budget: Size) -> Design {
 // Returns the numbers of sensors that counting doesn't rule out for this many directions.
 pub fn suitable_sensor_counts(directions: Int) -> List<SensorCount> {
   counts = List.filled_by(max_sensors, at => SensorCount(at + 1))
-  counts.filter(sensors => counting_obstacle(Necklaces(sensors), directions) is none)
+  counts.filter(sensors => counting_obstacle(sensors, directions) is none)
 }
 
 // Returns a reason that no ring can exist, if there's one that takes no search.
-fn counting_obstacle(necklaces: Necklaces, directions: Int) -> Obstacle? {
-  most = necklaces.sensors * necklaces.longest_chain()
+fn counting_obstacle(sensors: SensorCount, directions: Int) -> Obstacle? {
+  most = sensors * necklaces.longest_chain(sensors)
   if directions > most { return :too_many(most) }
 
   // In a full turn, every sensor crosses both edges of every painted arc, and each step is exactly
   // one such crossing.
-  steps_per_arc = 2 * necklaces.sensors
+  steps_per_arc = 2 * sensors
   if directions % steps_per_arc != 0 { return :not_a_multiple(steps_per_arc) }
 
   none
@@ -58,14 +55,14 @@ fn counting_obstacle(necklaces: Necklaces, directions: Int) -> Obstacle? {
 // The chain's readings become the first directions, and between them the sensors see every cell
 // once. Mounting the chain's bits `twist` apart makes the next lap of the chain follow on.
 fn paint(chain: Chain, sensors: SensorCount, directions: Size) -> List<Bool> {
-  require directions == sensors * chain.readings.size
+  require directions == sensors * chain.readings().size
   claim result.size == directions
 
   var cells = List.filled(directions, false)
   for sensor in 0..sensors {
     bit = sensor * chain.twist % sensors
-    for direction, reading in chain.readings {
-      cell = (sensor * chain.readings.size - direction).floor_mod(directions)
+    for direction, reading in chain.readings() {
+      cell = (sensor * chain.readings().size - direction).floor_mod(directions)
       cells[cell] = (reading >> bit) & 1 == 1
     }
   }

@@ -2,42 +2,95 @@
 //
 // When the ring turns by the gap between two sensors, each sensor sees what the one before it saw,
 // so the reading rotates. A ring that gives one reading of a necklace therefore gives them all.
-import ./readings { Reading, SensorCount, reading_count, rotate }
+//
+// The tables here depend only on the number of sensors, so they're made when the program is built.
+import arrays
+import ./readings { Reading, SensorCount, flip, max_sensors, reading_count, rotate }
 
-// A necklace is named by the smallest of its readings.
-pub type Necklace = Reading
+// A necklace is usable if its rotations all differ. One such as 0101 would give the same reading in
+// two directions. Twelve sensors have the most usable ones.
+pub const max_usable = 335
 
-// `usable` lists, in order, the necklaces whose rotations all differ. One such as 0101 would give
-// the same reading in two directions.
-pub type Necklaces {
-  pub readonly sensors: SensorCount,
-  pub readonly usable: List<Necklace>,
-  by_reading: [Necklace; reading_count],
+// The usable necklaces are numbered from 0, in order of their smallest readings. All of the others
+// share the number `unusable`.
+pub type Necklace = u16 where it <= max_usable
+
+pub const unusable = max_usable
+pub const necklace_count = max_usable + 1
+
+// Returns the necklace that a reading belongs to.
+pub inline fn containing(reading: Reading, sensors: SensorCount) -> Necklace {
+  places.necklaces[slot(reading, sensors)]
 }
 
-pub fn Necklaces.new(sensors: SensorCount) -> Necklaces {
-  var usable = List<Necklace>(), by_reading = [Necklace(0); reading_count]
-  for pattern in 0..1 << sensors {
-    reading = Reading(pattern)
-    var rotated = reading, smallest = reading, repeats = false
-    for _ in 1..sensors {
-      rotated = rotate(rotated, sensors)
-      smallest = min(smallest, rotated)
-      if rotated == reading { repeats = true }
-    }
+// Returns how many times its necklace's smallest reading has to be rotated to give this one.
+pub inline fn rotations(reading: Reading, sensors: SensorCount) -> Rotations {
+  places.rotations[slot(reading, sensors)]
+}
 
-    by_reading[reading] = smallest
-    if reading == smallest and not repeats { usable.push(reading) }
+// A reading's necklace, and the one that changing each sensor leads to. A sensor that isn't there
+// leads to `unusable`, so that loops over `beside` have a fixed length and are unrolled.
+pub data Neighborhood { necklace: Necklace, beside: [Necklace; max_sensors] }
+
+pub inline fn neighborhood(reading: Reading, sensors: SensorCount) -> Neighborhood {
+  var beside = [Necklace(unusable); max_sensors]
+  for sensor in 0..max_sensors {
+    if sensor < sensors { beside[sensor] = containing(flip(reading, sensor), sensors) }
   }
 
-  Necklaces { sensors, usable, by_reading }
+  Neighborhood { necklace: containing(reading, sensors), beside }
 }
 
-pub fn Necklaces.containing(self, reading: Reading) -> Necklace { @by_reading[reading] }
+// Returns a limit on the length of a closed chain.
+pub fn longest_chain(sensors: SensorCount) -> Size { longest_chains[sensors - 1] }
 
-// Returns a limit on the length of a closed chain. Changing one bit turns an even number of ones
-// into an odd number and back, so a chain has as many necklaces of one kind as of the other.
-pub fn Necklaces.longest_chain(self) -> Size {
-  even = @usable.count(necklace => necklace.count_ones() % 2 == 0)
-  2 * min(even, @usable.size - even)
+type Rotations = u8 where it < max_sensors
+
+// The tables for n sensors start at slot 2^n.
+type Places { necklaces: [Necklace; 2 * reading_count], rotations: [Rotations; 2 * reading_count] }
+
+inline fn slot(reading: Reading, sensors: SensorCount) -> Size { (1 << sensors) + Int(reading) }
+
+const places = find_places()
+
+fn find_places() -> Places {
+  var found = Places { necklaces: [unusable; 2 * reading_count], rotations: [0; 2 * reading_count] }
+  for sensors in 1..=max_sensors {
+    for necklace, smallest in usable_necklaces(sensors) {
+      var reading = smallest
+      for count in 0..sensors {
+        found.necklaces[slot(reading, sensors)] = Necklace(necklace)
+        found.rotations[slot(reading, sensors)] = Rotations(count)
+        reading = rotate(reading, sensors)
+      }
+    }
+  }
+
+  found
+}
+
+// Lists the smallest reading of each usable necklace. This is too slow to call on every run.
+pub fn usable_necklaces(sensors: SensorCount) -> List<Reading> {
+  readings = List.filled_by(1 << sensors, pattern => Reading(pattern))
+  readings.filter(reading => is_below_its_rotations(reading, sensors))
+}
+
+fn is_below_its_rotations(reading: Reading, sensors: SensorCount) -> Bool {
+  var rotated = reading
+  for _ in 1..sensors {
+    rotated = rotate(rotated, sensors)
+    if rotated <= reading { return false }
+  }
+
+  true
+}
+
+const longest_chains: [Size; max_sensors] = arrays.filled_by(at => count_longest_chain(at + 1))
+
+// Changing one bit turns an even number of ones into an odd number and back, so a closed chain has
+// as many necklaces of one kind as of the other.
+fn count_longest_chain(sensors: SensorCount) -> Size {
+  usable = usable_necklaces(sensors)
+  even = usable.count(reading => reading.count_ones() % 2 == 0)
+  2 * min(even, usable.size - even)
 }

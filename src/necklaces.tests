@@ -1,19 +1,26 @@
-expect Necklaces(1).usable == [0, 1]
-expect Necklaces(4).usable == [0b0001, 0b0011, 0b0111]
+expect usable_necklaces(1) == [0, 1]
+expect usable_necklaces(4) == [0b0001, 0b0011, 0b0111]
 
 test "there are as many usable necklaces as binary Lyndon words (OEIS A001037)" {
   for at, count in [2, 1, 2, 3, 6, 9, 18, 30, 56, 99, 186, 335] {
-    expect Necklaces(at + 1).usable.size == count
+    expect usable_necklaces(at + 1).size == count
   }
 }
 
-test "a reading's necklace is the smallest rotation of its digits" {
+test "a reading's necklace is the smallest rotation of its digits, unless its rotations repeat" {
   sensors = SensorCount(each(1..=12))
-  necklaces = Necklaces(sensors)
-  for reading in 0..1 << sensors {
-    digits = reading.to_radix(2, sensors)
-    rotations = List.filled_by(sensors, cut => "{digits[cut..]}{digits[..cut]}")
-    expect rotations.min() == necklaces.containing(Reading(reading)).to_radix(2, sensors)
+  usable = usable_necklaces(sensors)
+  for pattern in 0..1 << sensors {
+    digits = pattern.to_radix(2, sensors)
+    rotated = List.filled_by(sensors, cut => "{digits[cut..]}{digits[..cut]}")
+    necklace = containing(Reading(pattern), sensors)
+    if Set.of(rotated).size < sensors {
+      expect necklace == unusable
+    } else {
+      smallest = usable[necklace].to_radix(2, sensors)
+      expect rotated.min() == smallest
+      expect rotated[(sensors - rotations(Reading(pattern), sensors)) % sensors] == smallest
+    }
   }
 }
 
@@ -21,6 +28,6 @@ test "a reading's necklace is the smallest rotation of its digits" {
 test "the longest chains give the known numbers of directions" {
   for at, directions in [2, 0, 6, 8, 30, 48, 126, 224, 504, 960, 2046, 3960] {
     sensors = at + 1
-    expect sensors * Necklaces(sensors).longest_chain() == directions
+    expect sensors * longest_chain(sensors) == directions
   }
 }

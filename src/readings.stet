@@ -13,5 +13,11 @@ pub fn rotate(reading: Reading, sensors: SensorCount) -> Reading {
   ((reading << 1) | (reading >> (sensors - 1))) & ((1 << sensors) - 1)
 }
 
+pub inline fn flip(reading: Reading, sensor: Int) -> Reading {
+  require 0 <= sensor < max_sensors
+
+  reading ^ (1 << sensor)
+}
+
 expect rotate(0b0011, 4) == 0b0110 and rotate(0b1010, 4) == 0b0101
 expect rotate(1, 1) == 1 and rotate(0x800, 12) == 1

@@ -1,7 +1,7 @@
 // These tests build a weathervane from nothing but the printed text, and turn it in the wind.
 import ./designer
 import ./model
-import ./necklaces { Necklaces }
+import ./necklaces
 import ./plain_report
 
 // Angles are in thousandths of a degree.
@@ -80,7 +80,7 @@ test "the drawing shows the same ring as the arcs" {
 test "every design is printed just as the plain version prints it" {
   set_time_limit(120s)
   sensors = SensorCount(each(1..=12))
-  for length in 2..=Necklaces(sensors).longest_chain() by 2 {
+  for length in 2..=necklaces.longest_chain(sensors) by 2 {
     directions = sensors * length
     printed = describe(designer.design(sensors, directions, 20_000))
     expect printed == plain_report.describe(sensors, directions)

@@ -1,200 +1,149 @@
 // Backtracks to find a chain of readings from distinct necklaces, each one bit from the last, that
 // closes onto a rotation of its start.
-import ./necklaces { Necklace, Necklaces }
-import ./readings { Reading, SensorCount, max_sensors, reading_count, rotate }
+import ./necklaces { max_usable }
+import ./pool { Moves, Pool }
+import ./readings { Reading, SensorCount, flip, max_sensors, rotate }
 
 // The last reading is one bit from the first one rotated `twist` times.
-pub data Chain { readings: List<Reading>, twist: Size }
+pub type Chain { slots: [Reading; max_usable], length: Size, pub readonly twist: Size }
+  where length <= max_usable
+
+pub fn Chain.readings(self) -> [Reading] { @slots[..@length] }
 
 pub type Outcome = found(Chain) | no_chain | out_of_budget
 
 // A step puts one necklace on the chain, whether or not it stays there.
 pub data Attempt { outcome: Outcome, steps: Size }
 
-pub fn find_chain(necklaces: Necklaces, length: Size, budget: Size) -> Attempt {
+pub fn find_chain(sensors: SensorCount, length: Size, budget: Size) -> Attempt {
   require length > 0
-  claim result.steps <= budget
-  claim if result.outcome is :out_of_budget { result.steps == budget }
+  tested claim result.steps <= budget
+  tested claim if result.outcome is :out_of_budget { result.steps == budget }
 
   // A start tends to close a chain quickly or to flounder for millions of steps. So each gets a
   // short turn, and those that haven't been ruled out get twice as long in the next round.
-  var search = Search(necklaces, length), starts = copy necklaces.usable
+  var unused = Pool.full(sensors), slots = [Reading(0); max_usable]
   var steps = 0, turn = first_turn_per_necklace * length
-  while not starts.is_empty() {
-    var unsettled = List<Necklace>()
-    for start in starts {
+  loop {
+    var is_settled = true
+    for pattern in 0..1 << sensors {
+      start = Reading(pattern)
+      if necklaces.rotations(start, sensors) != 0 { continue }
+      if not unused.has(necklaces.containing(start, sensors)) { continue }
+
       allowed = min(turn, budget - steps)
-      progress = search.run_from(start, allowed)
-      steps += allowed - search.steps_left
+      (progress, steps_left) = run_from(Goal(start, sensors, length), unused, allowed, edit slots)
+      steps += allowed - steps_left
       match progress {
-        :closed => return Attempt { outcome: :found(search.chain()), steps }
+        :closed(twist) => return Attempt { outcome: :found(Chain { slots, length, twist }), steps }
         :out_of_steps if steps == budget => return Attempt { outcome: :out_of_budget, steps }
-        :out_of_steps => unsettled.push(start)
-        :dead_end => {}
+        :out_of_steps => is_settled = false
+        :dead_end => unused.remove(necklaces.neighborhood(start, sensors))
       }
     }
 
-    starts = unsettled
+    if is_settled { return Attempt { outcome: :no_chain, steps } }
     turn *= 2
   }
-
-  Attempt { outcome: :no_chain, steps }
 }
 
 const first_turn_per_necklace = 4
 
-type Progress = closed | dead_end | out_of_steps
+type Progress = closed(twist: Size) | dead_end | out_of_steps
 
-// The tables have a slot for every reading, so that any Reading is a safe index.
-type Search {
-  necklaces: Necklaces,
-  steps_left: Size,
-  readings: List<Reading>,             // The chain, at its full length from the start.
-  is_free: [Bool; reading_count],      // By necklace: it's usable, and not on the chain.
-  exits: [u8; reading_count],          // By necklace: its one-bit changes that reach a free one.
-  is_way_home: [Bool; reading_count],  // By necklace: it's one bit from the start's.
-  distance: [u8; reading_count],       // By reading: the fewest bits to change to close the chain.
-}
+// Tries the chains from one start, and returns how far it got and how many steps it has left. This
+// keeps its own stack, since recursion would spend longer on page faults than on searching.
+simd fn run_from(
+  goal: Goal,
+  unused: Pool,
+  allowed: Size,
+  edit chain: [Reading; max_usable],
+) -> (Progress, Size) {
+  tested claim result.1 <= allowed
 
-fn Search.new(necklaces: Necklaces, length: Size) -> Search {
-  var search = Search {
-    necklaces,
-    steps_left: 0,
-    readings: List.filled(length, Reading(0)),
-    is_free: [false; reading_count],
-    exits: [0; reading_count],
-    is_way_home: [false; reading_count],
-    distance: [0; reading_count],
-  }
-
-  for necklace in necklaces.usable { search.release(necklace) }
-  search
-}
-
-// Tries the chains through this necklace. If there are none, later starts don't visit it again.
-fn Search.run_from(edit self, start: Necklace, steps: Size) -> Progress {
-  claim @steps_left <= steps
-
-  @steps_left = steps
-  ends = closing_rotations(start, @necklaces.sensors)
-  for reading in 0..1 << @necklaces.sensors {
-    var nearest = max_sensors
-    for end in ends {
-      nearest = min(nearest, (Reading(reading) ^ end.reading).count_ones())
+  sensors = goal.sensors
+  home = necklaces.containing(goal.start, sensors)
+  var free = copy unused, untried = [Moves(0); max_usable]
+  var reading = goal.start, position: Size = 0
+  for steps_left in reverse 0..allowed {
+    chain[position] = reading
+    changes_left = goal.length - position
+    if changes_left == 1 and goal.closing_twist(reading) is some(twist) {
+      return (:closed(twist), steps_left)
     }
 
-    @distance[reading] = u8(nearest)
+    // The chain has to end beside its start.
+    var here = necklaces.neighborhood(reading, sensors)
+    free.remove(here)
+    var moves: Moves = 0
+    if changes_left > 1 and free.has_exit(home) {
+      moves = goal.moves_in_range(reading, changes_left - 1)
+    }
+
+    loop {
+      if free.best_move(here, moves) is some(sensor) {
+        untried[position] = moves & ~(1 << sensor)
+        reading = flip(reading, sensor)
+        position += 1
+        break
+      }
+
+      if position == 0 { return (:dead_end, steps_left) }
+      free.put_back(here)
+      position -= 1
+      (reading, moves) = (chain[position], untried[position])
+      here = necklaces.neighborhood(reading, sensors)
+    }
   }
 
-  var ways_home = 0
-  @is_way_home.fill(false)
-  for sensor in 0..@necklaces.sensors {
-    neighbor = @necklaces.containing(flip(start, sensor))
-    if @is_free[neighbor] and not @is_way_home[neighbor] { ways_home += 1 }
-    @is_way_home[neighbor] = true
-  }
-
-  progress = @extend(start, 0, ways_home)
-  if progress is :dead_end { @occupy(start) }
-  progress
+  (:out_of_steps, 0)
 }
 
-// Puts a reading at this position in the chain, and tries every way to go on from it. `ways_home`
-// counts the free necklaces beside the start, since the chain has to end on one.
-fn Search.extend(edit self, reading: Reading, position: Size, ways_home: Int) -> Progress {
-  claim @steps_left <= old @steps_left
-
-  if @steps_left == 0 { return :out_of_steps }
-  @steps_left -= 1
-  @readings[position] = reading
-
-  changes_left = @readings.size - position
-  if changes_left == 1 {
-    return if @distance[reading] == 1 { :closed } else { :dead_end }
-  }
-
-  necklace = @necklaces.containing(reading)
-  ways_left = ways_home - Int(@is_way_home[necklace])
-  if ways_left == 0 { return :dead_end }
-
-  @occupy(necklace)
-  moves = @moves_from(reading, changes_left - 1)
-  var progress = Progress.dead_end
-  for rank in moves.ranks[..moves.size] {
-    progress = @extend(flip(reading, rank % rank_step), position + 1, ways_left)
-    if progress is not :dead_end { break }
-  }
-
-  @release(necklace)
-  progress
+// The chain has to close onto one of `ends[..end_count]`, which are rotations of its start.
+type Goal {
+  start: Reading,
+  sensors: SensorCount,
+  length: Size,
+  ends: [End; max_sensors],
+  end_count: Size,
 }
 
-// Each move is packed as its necklace's exits times `rank_step`, plus the sensor that it changes.
-// They're kept sorted.
-type Moves { ranks: [Int; max_sensors], size: Size }
-
-const rank_step = 16
-
-// Lists the moves to free necklaces from which the chain could still close in time. Those with the
-// fewest exits go first, before they're cut off (Warnsdorff's rule).
-inline fn Search.moves_from(self, reading: Reading, changes_left: Int) -> Moves {
-  var moves = Moves { ranks: [0; max_sensors], size: 0 }
-  for sensor in 0..@necklaces.sensors {
-    next = flip(reading, sensor)
-    necklace = @necklaces.containing(next)
-    if not @is_free[necklace] or @distance[next] > changes_left { continue }
-
-    moves.insert(Int(@exits[necklace]) * rank_step + sensor)
-  }
-
-  moves
-}
-
-inline fn Moves.insert(edit self, rank: Int) {
-  var at = @size
-  while at > 0 and @ranks[at - 1] > rank {
-    @ranks[at] = @ranks[at - 1]
-    at -= 1
-  }
-
-  @ranks[at] = rank
-  @size += 1
-}
-
-fn Search.occupy(edit self, necklace: Necklace) {
-  @is_free[necklace] = false
-  for sensor in 0..@necklaces.sensors { @exits[@necklaces.containing(flip(necklace, sensor))] -= 1 }
-}
-
-fn Search.release(edit self, necklace: Necklace) {
-  @is_free[necklace] = true
-  for sensor in 0..@necklaces.sensors { @exits[@necklaces.containing(flip(necklace, sensor))] += 1 }
-}
-
-// Returns the chain, once it has closed.
-fn Search.chain(self) -> Chain {
-  last = @readings[@readings.size - 1]
-  ends = closing_rotations(@readings[0], @necklaces.sensors)
-  end = ends.first_where(end => (end.reading ^ last).count_ones() == 1) else panic("it has closed")
-  Chain { readings: @readings, twist: end.twist }
-}
-
-data Rotation { reading: Reading, twist: Size }
+data End { reading: Reading, twist: u8 }
 
 // The ring repeats the chain once for each sensor, twisted further each time. A twist that shared a
 // factor with the number of sensors would come back to the start before the circle was complete.
-fn closing_rotations(start: Reading, sensors: SensorCount) -> List<Rotation> {
-  var rotations = List<Rotation>(), reading = start
+fn Goal.new(start: Reading, sensors: SensorCount, length: Size) -> Goal {
+  var ends = [End { reading: 0, twist: 0 }; max_sensors], end_count = 0, reading = start
   for twist in 0..sensors {
-    if twist.gcd(sensors) == 1 { rotations.push(Rotation { reading, twist }) }
+    if twist.gcd(sensors) == 1 {
+      ends[end_count] = End { reading, twist: u8(twist) }
+      end_count += 1
+    }
+
     reading = rotate(reading, sensors)
   }
 
-  rotations
+  Goal { start, sensors, length, ends, end_count }
 }
 
-inline fn flip(reading: Reading, sensor: Int) -> Reading {
-  require 0 <= sensor < max_sensors
+// Returns the twist with which a chain would close, if it ended at this reading.
+inline fn Goal.closing_twist(self, last: Reading) -> Size? {
+  end = try @ends[..@end_count].first_where(end => (end.reading ^ last).count_ones() == 1)
+  Size(end.twist)
+}
 
-  reading ^ (1 << sensor)
+// Returns the moves after which the chain could still close with this many changes.
+inline fn Goal.moves_in_range(self, reading: Reading, changes_left: Int) -> Moves {
+  if changes_left >= @sensors { return pool.every_move }
+
+  var moves: Moves = 0
+  for end in @ends[..@end_count] {
+    // Changing a wrong bit gets one nearer to this end, and any other move gets one further away.
+    wrong = reading ^ end.reading
+    distance = wrong.count_ones()
+    moves |= if distance - 1 <= changes_left { wrong } else { 0 }
+    moves |= if distance + 1 <= changes_left { pool.every_move } else { 0 }
+  }
+
+  moves
 }

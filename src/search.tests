@@ -40,45 +40,43 @@ test "finds a chain just when the model does, even for odd or excessive lengths"
   length = each(1..=7)
   words = List.filled_by(1 << sensors, reading => reading.to_radix(2, sensors))
   exists = words.any(word => can_finish([word], length, words))
-  outcome = find_chain(Necklaces(sensors), length, 1_000_000).outcome
+  outcome = find_chain(sensors, length, 1_000_000).outcome
   expect if exists { outcome is :found(_) } else { outcome is :no_chain }
 }
 
 test "a chain has distinct necklaces, one bit apart, and closes onto a rotation of its start" {
   (sensors, length) = each((1, 2), (3, 2), (6, 8), (9, 40), (10, 96), (12, 2), (12, 330))
-  :found(chain) = find_chain(Necklaces(sensors), length, 100_000).outcome else panic("there is one")
-  path = chain.readings.map(reading => reading.to_radix(2, sensors))
+  :found(chain) = find_chain(sensors, length, 100_000).outcome else panic("there is one")
+  path = chain.readings().map(reading => reading.to_radix(2, sensors))
   expect path.size == length and closes(path, chain.twist)
   for at in 1..length { expect one_apart(path[at - 1], path[at]) }
 }
 
 // This takes several rounds, with some starts ruled out before others.
-expect find_chain(Necklaces(6), 10, 1_000_000).outcome is :no_chain
+expect find_chain(6, 10, 1_000_000).outcome is :no_chain
 
 test "a budget of just the steps that are needed is enough, and one fewer isn't" {
   (sensors, length) = each((3, 2), (9, 56), (10, 96), (6, 10))
-  necklaces = Necklaces(sensors)
-  full = find_chain(necklaces, length, 1_000_000)
+  full = find_chain(sensors, length, 1_000_000)
   expect full.outcome is not :out_of_budget
-  expect find_chain(necklaces, length, full.steps) == full
-  expect find_chain(necklaces, length, full.steps - 1)
+  expect find_chain(sensors, length, full.steps) == full
+  expect find_chain(sensors, length, full.steps - 1)
     == Attempt { outcome: :out_of_budget, steps: full.steps - 1 }
 }
 
 test "a hopeless search stops at its budget" {
   budget = each(0, 1, 1328, 1329, 20_000)
-  expect find_chain(Necklaces(12), 332, budget)
-    == Attempt { outcome: :out_of_budget, steps: budget }
+  expect find_chain(12, 332, budget) == Attempt { outcome: :out_of_budget, steps: budget }
 }
 
 fn expect_plain_answer(sensors: SensorCount, length: Size, budget: Size) {
-  attempt = find_chain(Necklaces(sensors), length, budget)
+  attempt = find_chain(sensors, length, budget)
   plain = plain_search.find_chain(sensors, length, budget)
   expect attempt.steps == plain.steps
   match plain.outcome {
     :found(expected) => {
       :found(chain) = attempt.outcome else panic("the plain version found a chain")
-      expect chain.readings == expected.readings and chain.twist == expected.twist
+      expect chain.readings() == expected.readings and chain.twist == expected.twist
     }
     :no_chain => expect attempt.outcome is :no_chain
     :out_of_budget => expect attempt.outcome is :out_of_budget
@@ -88,7 +86,7 @@ fn expect_plain_answer(sensors: SensorCount, length: Size, budget: Size) {
 test "gives the plain version's answer for every length, even an odd or excessive one" {
   set_time_limit(120s)
   sensors = SensorCount(each(1..=12))
-  for length in 1..=Necklaces(sensors).longest_chain() + 8 {
+  for length in 1..=necklaces.longest_chain(sensors) + 8 {
     expect_plain_answer(sensors, length, 20_000)
   }
 }
@@ -98,5 +96,5 @@ test "gives the plain version's answer for any budget" (
   length: u16,
   budget: u16,
 ) {
-  expect_plain_answer(sensors, 1 + length % (Necklaces(sensors).longest_chain() + 8), budget)
+  expect_plain_answer(sensors, 1 + length % (necklaces.longest_chain(sensors) + 8), budget)
 }
