@@ -1,7 +1,7 @@
 // The necklaces that are free to go on a chain, and how they're joined.
 import arrays
 import ./necklaces { Necklace, Neighborhood, necklace_count }
-import ./readings { Reading, SensorCount, max_sensors }
+import ./readings { Reading, SensorCount, flip, max_sensors }
 
 // An exit from a necklace is a one-bit change that leads to a free one. A necklace's rank is
 // `one_exit` for each of its exits, plus `taken` if it isn't free itself. Adding a sensor's number
@@ -33,6 +33,9 @@ pub inline fn Pool.has(self, necklace: Necklace) -> Bool { @ranks[necklace] < ta
 
 pub inline fn Pool.has_exit(self, necklace: Necklace) -> Bool { @ranks[necklace] % taken != 0 }
 
+// Returns whether this necklace is free, and is joined to another free one.
+pub inline fn Pool.is_reachable(self, necklace: Necklace) -> Bool { 0 < @ranks[necklace] < taken }
+
 pub inline fn Pool.remove(edit self, here: Neighborhood) {
   @ranks[here.necklace] += taken
   for sensor in 0..max_sensors { @ranks[here.beside[sensor]] -= one_exit }
@@ -57,4 +60,44 @@ pub inline fn Pool.best_move(self, here: Neighborhood, moves: Moves) -> Int? {
   }
 
   if best < taken { best % one_exit } else { none }
+}
+
+// Returns true only if more than `limit` paths of 1 to `depth` moves lead from this reading through
+// free necklaces, without repeating one. It may return false even so.
+//
+// It follows one trail, and counts the paths that keep to the trail's order and may skip parts of
+// it. Their number grows exponentially, so a dozen moves usually show that there are a thousand.
+pub fn Pool.has_more_paths_than(
+  self,
+  limit: Size,
+  from: Reading,
+  sensors: SensorCount,
+  depth: Size,
+) -> Bool {
+  var paths_to = [0; necklace_count], is_on_trail = [false; necklace_count]
+  var reading = from, total = 0
+  paths_to[necklaces.containing(from, sensors)] = 1
+  for _ in 0..depth {
+    here = necklaces.containing(reading, sensors)
+    is_on_trail[here] = true
+
+    // The trail goes on where the most paths could follow it.
+    var best_promise = 0, best_sensor = 0
+    for sensor in 0..sensors {
+      next = necklaces.containing(flip(reading, sensor), sensors)
+      if not @has(next) or is_on_trail[next] { continue }
+
+      paths_to[next] += paths_to[here]
+      total += paths_to[here]
+      if total > limit { return true }
+
+      promise = paths_to[next] * Int(@ranks[next] / one_exit)
+      if promise > best_promise { (best_promise, best_sensor) = (promise, sensor) }
+    }
+
+    if best_promise == 0 { return false }
+    reading = flip(reading, best_sensor)
+  }
+
+  false
 }

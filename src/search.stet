@@ -62,9 +62,10 @@ simd fn run_from(
   tested claim result.1 <= allowed
 
   sensors = goal.sensors
-  home = necklaces.containing(goal.start, sensors)
+  home = necklaces.neighborhood(goal.start, sensors)
   var free = copy unused, untried = [Moves(0); max_usable]
   var reading = goal.start, position: Size = 0
+  var way_home = home.beside[0], has_counted = false
   for steps_left in reverse 0..allowed {
     chain[position] = reading
     changes_left = goal.length - position
@@ -76,8 +77,22 @@ simd fn run_from(
     var here = necklaces.neighborhood(reading, sensors)
     free.remove(here)
     var moves: Moves = 0
-    if changes_left > 1 and free.has_exit(home) {
+    if changes_left > 1 and free.has_exit(home.necklace) {
       moves = goal.moves_in_range(reading, changes_left - 1)
+
+      // Most turns cut off every way home long before the chain is full. No step from here can
+      // then close it, so if there are more of them than the turn has left, that's how it ends.
+      // Counting them is far quicker than taking them.
+      if not free.is_reachable(way_home) and changes_left > sensors + 1 and not has_counted {
+        if home.beside.first_where(way => free.is_reachable(way)) is some(way) {
+          way_home = way
+        } else {
+          // Any move is in range for this many steps.
+          depth = changes_left - sensors
+          if free.has_more_paths_than(steps_left, reading, sensors, depth) { break }
+          has_counted = true
+        }
+      }
     }
 
     loop {

@@ -1,17 +1,22 @@
 // Times the search. Every request that the command searches for is met in a few thousand steps, so
-// this asks the search itself for a chain that's too long to exist.
+// this asks the search itself for chains that don't exist.
 import ../src/necklaces
 import ../src/search { Attempt }
 
 const budget = 10_000_000
 const time_limit = 10s
 
-fn main() -> u8 {
+fn is_quick(length: Size) -> Bool {
   start = Clock.monotonic()
-  attempt = search.find_chain(12, necklaces.longest_chain(12) + 2, budget)
+  attempt = search.find_chain(12, length, budget)
   elapsed = Clock.monotonic() - start
-  Console.print("{attempt.steps} steps in {elapsed}")
+  Console.print("{attempt.steps} steps in {elapsed}, for {length} necklaces")
 
-  used_whole_budget = attempt == Attempt { outcome: :out_of_budget, steps: budget }
-  if used_whole_budget and elapsed < time_limit { 0 } else { 1 }
+  attempt == Attempt { outcome: :out_of_budget, steps: budget } and elapsed < time_limit
+}
+
+fn main() -> u8 {
+  // Many of the steps toward a chain that's too long are counted without being taken. A chain of 13
+  // is too short for that, and can't close because its length is odd.
+  if is_quick(necklaces.longest_chain(12) + 2) and is_quick(13) { 0 } else { 1 }
 }
