@@ -1,6 +1,7 @@
 // Turns a request into a checked ring, or the reason why there isn't one.
+import ./cells { CellCount, Cells }
 import ./necklaces
-import ./readings { SensorCount, max_sensors }
+import ./readings { SensorCount, max_sensors, rotate }
 import ./ring { Ring }
 import ./search { Chain }
 
@@ -13,7 +14,7 @@ pub type NoDesign = impossible(Obstacle) | gave_up(steps: Size)
 
 pub fn design(sensors: SensorCount, directions: Int, budget: Size) -> Design {
   require directions > 0
-  claim if succeeds {
+  tested claim if succeeds {
     result.ring.sensors == sensors
       and result.ring.cells.size == directions
       and result.steps <= budget
@@ -54,18 +55,29 @@ fn counting_obstacle(sensors: SensorCount, directions: Int) -> Obstacle? {
 
 // The chain's readings become the first directions, and between them the sensors see every cell
 // once. Mounting the chain's bits `twist` apart makes the next lap of the chain follow on.
-fn paint(chain: Chain, sensors: SensorCount, directions: Size) -> List<Bool> {
+//
+// Each step of the chain takes one sensor across one edge of the paint, so it's enough to place
+// those edges.
+fn paint(chain: Chain, sensors: SensorCount, directions: CellCount) -> Cells {
   require directions == sensors * chain.readings().size
-  claim result.size == directions
+  tested claim result.size == directions
 
-  var cells = List.filled(directions, false)
-  for sensor in 0..sensors {
-    bit = sensor * chain.twist % sensors
-    for direction, reading in chain.readings() {
-      cell = (sensor * chain.readings().size - direction).floor_mod(directions)
-      cells[cell] = (reading >> bit) & 1 == 1
+  readings = chain.readings()
+  var sensor_for_bit = [0; max_sensors], end = readings[0]
+  for sensor in 0..sensors { sensor_for_bit[sensor * chain.twist % sensors] = sensor }
+  for _ in 0..chain.twist { end = rotate(end, sensors) }
+
+  // Cell 0 has nothing before it, so it counts as an edge if it's painted.
+  var cells = Cells.blank(directions)
+  if readings[0] & 1 == 1 { cells.paint(0) }
+  for direction, reading in readings {
+    next = if direction + 1 < readings.size { readings[direction + 1] } else { end }
+    edge = sensor_for_bit[(reading ^ next).trailing_zeros()] * readings.size - direction
+    if edge != 0 {
+      cells.paint(if edge < 0 { edge + directions } else { edge })
     }
   }
 
+  cells.fill_between_edges()
   cells
 }

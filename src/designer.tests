@@ -1,3 +1,4 @@
+import ./cell_lists { to_list }
 import ./model
 
 const budget = 20_000
@@ -18,7 +19,7 @@ test "the largest ring for each number of sensors works in the model" {
   sensors = SensorCount(each(1, 3, 4, 5, 6, 7, 8, 9, 10, 11, 12))
   expect model.is_good_ring(
     sensors,
-    design(sensors, most_directions[sensors - 1], budget).ring.cells,
+    to_list(design(sensors, most_directions[sensors - 1], budget).ring.cells),
   )
 }
 

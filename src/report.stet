@@ -1,5 +1,6 @@
 // Writes a design as text for the person who builds it.
 import ./arcs
+import ./cells { Cells }
 import ./designer { Design }
 import ./readings { Reading, SensorCount }
 import ./ring { Ring }
@@ -28,14 +29,14 @@ fn summary(design: Design) -> Text {
     """
 }
 
-fn drawing(cells: [Bool]) -> Text {
+fn drawing(cells: Cells) -> Text {
   var text = "RING\n"
   text.add("It turns with the vane. Cell 0 is centered under the pointer, and # is paint.\n")
   text.add("cell  degrees\n")
   for first in 0..cells.size by cells_per_row {
     text.add("{right(first, 4)}  {degrees(first, cells.size)}  ")
-    for is_painted in cells[first..].first_items(cells_per_row) {
-      text.push(if is_painted { '#' } else { '.' })
+    for cell in first..min(first + cells_per_row, cells.size) {
+      text.push(if cells.is_painted(cell) { '#' } else { '.' })
     }
 
     text.add("\n")
@@ -46,15 +47,15 @@ fn drawing(cells: [Bool]) -> Text {
 
 // A cell's edges are half a step to each side of its angle, so that a direction such as north is in
 // the middle of its reading, and not on a boundary.
-fn arcs_to_paint(cells: [Bool]) -> Text {
+fn arcs_to_paint(cells: Cells) -> Text {
   half_steps = 2 * cells.size
   var text = "ARCS TO PAINT\n"
   text.add("Paint clockwise between these angles from the pointer. An arc may cross 0.\n")
   text.add("   from       to\n")
-  for arc in arcs.painted_arcs(cells) {
+  arcs.each_painted_arc(cells, arc => {
     from = (2 * arc.first - 1).floor_mod(half_steps)
     text.add("{degrees(from, half_steps)}  {degrees(2 * arc.last + 1, half_steps)}\n")
-  }
+  })
 
   text
 }

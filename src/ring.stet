@@ -2,51 +2,81 @@
 //
 // The ring has one cell for each direction, and turns with the vane. Cells, directions and sensors
 // are all numbered clockwise from 0. When the vane points in direction 0, cell 0 is under sensor 0.
+import ./cells { CellCount, Cells }
+import ./necklaces { necklace_count, unusable }
 import ./readings { Reading, SensorCount, reading_count }
 
-// `cells` is true where there's paint, and `table` has the direction for each reading.
+// Turning the ring by the gap between two sensors rotates its reading. So for each necklace that
+// the ring gives, `table` needs only the direction of its smallest reading.
 pub type Ring {
   pub readonly sensors: SensorCount,
-  pub readonly cells: List<Bool>,
-  table: List<Size?>,
+  pub readonly cells: Cells,
+  gap: Gap,
+  table: Table,
 }
-  claim @cells.size > 0, @cells.size % @sensors == 0, @table.size == reading_count
-  claim changes_one_sensor(@sensors, @cells)
-  claim every direction in 0..@cells.size { @table[read(@sensors, @cells, direction)] == direction }
-  claim every reading in 0..reading_count {
-    if @table[reading] is some(direction) {
+  tested claim @cells.size > 0, @cells.size == @sensors * @gap
+  tested claim changes_one_sensor(@sensors, @cells)
+  tested claim every direction in 0..@cells.size {
+    look_up(@sensors, @gap, @table, read(@sensors, @cells, direction)) == direction
+  }
+  tested claim every reading in 0..reading_count {
+    if look_up(@sensors, @gap, @table, Reading(reading)) is some(direction) {
       direction < @cells.size and read(@sensors, @cells, direction) == reading
     }
   }
 
-// Turns the ring through a whole circle, and returns none if it breaks a rule on the way.
-pub fn Ring.checked(sensors: SensorCount, take cells: List<Bool>) -> Ring? {
-  claim if result is some(ring) { ring.sensors == sensors and ring.cells == old cells }
+type Gap = CellCount
+type Table = [u16; necklace_count]
 
-  if cells.is_empty() or cells.size % sensors != 0 { return none }
+const absent = 0xffff
 
-  var table = List.filled<Size?>(reading_count, none)
-  for direction in 0..cells.size {
-    invariant every done in 0..direction { table[read(sensors, cells, done)] == done }
+// Turns the ring by the gap between two sensors, and returns none if it breaks a rule on the way.
+// The rest of the circle repeats those steps, with their readings rotated.
+pub fn Ring.checked(sensors: SensorCount, cells: Cells) -> Ring? {
+  tested claim if result is some(ring) { ring.sensors == sensors and ring.cells == cells }
 
-    reading = read(sensors, cells, direction)
-    next = read(sensors, cells, (direction + 1) % cells.size)
-    if (reading ^ next).count_ones() != 1 or table[reading] is not none { return none }
-    table[reading] = direction
+  if cells.size == 0 or cells.size % sensors != 0 { return none }
+
+  gap = cells.size / sensors
+  var table = [u16(absent); necklace_count], reading = read(sensors, cells, 0)
+  for direction in 0..gap {
+    next = read(sensors, cells, if direction + 1 < cells.size { direction + 1 } else { 0 })
+    necklace = necklaces.containing(reading, sensors)
+    if (reading ^ next).count_ones() != 1 { return none }
+    if necklace == unusable or table[necklace] != absent { return none }
+
+    table[necklace] =
+      u16(around(direction - necklaces.rotations(reading, sensors) * gap, cells.size))
+    reading = next
   }
 
-  Ring { sensors, cells, table }
+  Ring { sensors, cells, gap, table }
+}
+
+// Brings a cell or a direction that's up to one circle below 0 into the circle, without dividing.
+inline fn around(place: Int, circle: Size) -> Int {
+  if place < 0 { place + circle } else { place }
 }
 
 // Returns the direction that gives this reading, or none if no direction does.
-pub fn Ring.decode(self, reading: Reading) -> Size? {
-  claim every direction in 0..@cells.size {
+pub inline fn Ring.decode(self, reading: Reading) -> Size? {
+  tested claim every direction in 0..@cells.size {
     (result == direction) == (read(@sensors, @cells, direction) == reading)
   }
 
-  claim if result is some(direction) { direction < @cells.size }
+  tested claim if result is some(direction) { direction < @cells.size }
 
-  @table[reading]
+  look_up(@sensors, @gap, @table, reading)
+}
+
+inline fn look_up(sensors: SensorCount, gap: Gap, table: Table, reading: Reading) -> Size? {
+  if reading >= 1 << sensors { return none }
+
+  smallest = table[necklaces.containing(reading, sensors)]
+  if smallest == absent { return none }
+
+  circle = sensors * gap
+  Size(around(smallest + necklaces.rotations(reading, sensors) * gap - circle, circle))
 }
 
 // No two directions can be mistaken for each other.
@@ -77,41 +107,38 @@ proof fn mix_is_either(before: u16, after: u16, early: u16) {
 }
 
 // Returns what the sensors see when the vane points in this direction.
-fn read(sensors: SensorCount, cells: [Bool], direction: Size) -> Reading {
+fn read(sensors: SensorCount, cells: Cells, direction: Size) -> Reading {
   require direction < cells.size
-  claim every sensor in 0..16 {
+  tested claim every sensor in 0..16 {
     is_set(result, sensor) == (sensor < sensors and sees_paint(sensors, cells, direction, sensor))
   }
 
   spacing = cells.size / sensors
   var reading: Reading = 0
   for sensor in 0..sensors {
-    invariant every other in 0..16 {
-      is_set(reading, other) == (other < sensor and sees_paint(sensors, cells, direction, other))
-    }
-
-    if cells[(sensor * spacing - direction).floor_mod(cells.size)] { reading |= 1 << sensor }
+    cell = around(sensor * spacing - direction, cells.size)
+    reading |= u16(cells.is_painted(cell)) << sensor
   }
 
   reading
 }
 
 // Turning the ring clockwise brings the cells before a sensor under it.
-spec fn sees_paint(sensors: Int, cells: [Bool], direction: Int, sensor: Int) -> Bool {
+spec fn sees_paint(sensors: Int, cells: Cells, direction: Int, sensor: Int) -> Bool {
   sensors > 0
     and cells.size > 0
-    and cells[(sensor * (cells.size / sensors) - direction).floor_mod(cells.size)]
+    and cells.is_painted((sensor * (cells.size / sensors) - direction).floor_mod(cells.size))
 }
 
 spec fn is_set(reading: u16, sensor: Int) -> Bool {
   0 <= sensor < 16 and (reading >> sensor) & 1 == 1
 }
 
-spec fn changes_one_sensor(sensors: SensorCount, cells: [Bool]) -> Bool {
+spec fn changes_one_sensor(sensors: SensorCount, cells: Cells) -> Bool {
   every direction in 0..cells.size { step_changes_one_sensor(sensors, cells, direction) }
 }
 
-spec fn step_changes_one_sensor(sensors: SensorCount, cells: [Bool], direction: Int) -> Bool {
+spec fn step_changes_one_sensor(sensors: SensorCount, cells: Cells, direction: Int) -> Bool {
   next = (direction + 1) % cells.size
   (read(sensors, cells, direction) ^ read(sensors, cells, next)).count_ones() == 1
 }

@@ -1,6 +1,8 @@
+import ./cell_lists { to_cells, to_list }
+import ./designer
 import ./model
 
-fn cells_of(drawing: Str) -> List<Bool> { drawing.bytes.map(symbol => symbol == '#') }
+fn cells_of(drawing: Str) -> Cells { to_cells(drawing.bytes.map(symbol => symbol == '#')) }
 
 test "decodes a half-painted ring under three sensors" {
   ring = Ring.checked(3, cells_of("###...")) else panic("the ring is a good one")
@@ -22,14 +24,37 @@ expect Ring.checked(1, cells_of("#.#.")) is none
 
 // The sensors can't be spaced evenly.
 expect Ring.checked(2, cells_of("##.")) is none
-expect Ring.checked(2, []) is none
+expect Ring.checked(2, cells_of("")) is none
 
 test "accepts just the rings that the model does, among all with up to 12 cells" {
   sensors = SensorCount(each(1..=6))
   for directions in 1..=12 {
     for pattern in 0..1 << directions {
       cells = model.cells_of_pattern(pattern, directions)
-      expect (Ring.checked(sensors, cells) is not none) == model.is_good_ring(sensors, cells)
+      expect (Ring.checked(sensors, to_cells(cells)) is not none)
+        == model.is_good_ring(sensors, cells)
     }
+  }
+}
+
+test "a large ring with a few cells swapped is judged and decoded as the model does it" (
+  sensors: SensorCount,
+  length: u8,
+  swaps: [u16; 2],
+) {
+  directions = sensors * min(2 + length % 20 * 2, necklaces.longest_chain(sensors))
+  if directions == 0 { return }
+
+  // Swapping a cell with its neighbor moves an edge, or does nothing.
+  var cells = to_list(designer.design(sensors, directions, 20_000).ring.cells)
+  for cell in swaps { cells.swap(cell % directions, (Int(cell) + 1) % directions) }
+
+  checked = Ring.checked(sensors, to_cells(cells))
+  expect (checked is not none) == model.is_good_ring(sensors, cells)
+  ring = checked else return
+  readings = model.readings_of(cells, List.filled_by(sensors, at => at * directions / sensors))
+  directions_by_reading = Map.of(List.filled_by(directions, at => at), at => (readings[at], at))
+  for reading in 0..reading_count {
+    expect ring.decode(Reading(reading)) == directions_by_reading.get(reading.to_radix(2, sensors))
   }
 }
