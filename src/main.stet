@@ -32,11 +32,19 @@ fn main() -> u8 {
     return report_no_design(options, e)
   }
 
-  io.with_stdout(add => add(report.describe(design))) catch e {
+  report.write(design, print) catch e {
     return report_error(exit_output_lost, "the output is incomplete: {e}")
   }
 
   0
+}
+
+// The report has its own buffer, so this writes directly. If the reader has gone, as after
+// `| head`, a buffered write then ends the program quietly, as other tools do.
+fn print(piece: [u8]) {
+  io.write_stdout(piece) catch io.Error { reason: :closed, .. } {
+    io.with_stdout(add => add(piece))
+  }
 }
 
 fn report_no_design(options: Options, reason: NoDesign) -> u8 {

@@ -1,98 +1,160 @@
 // Writes a design as text for the person who builds it.
+import arrays
+import hint
+import masks
 import ./arcs
 import ./cells { Cells }
 import ./designer { Design }
-import ./readings { Reading, SensorCount }
+import ./page { Chars, Page, chars }
+import ./readings { Reading, SensorCount, max_sensors }
 import ./ring { Ring }
 
 const cells_per_row = 60
 
-pub fn describe(design: Design) -> Text {
-  ring = design.ring
-  sections = [
-    summary(design),
-    drawing(ring.cells),
-    arcs_to_paint(ring.cells),
-    sensor_angles(ring.sensors),
-    decoding_table(ring),
-  ]
-  sections.join("\n")
+// Passes the text to `send`, a piece at a time.
+pub fn write<E>(design: Design, send: fn([u8]) fails E) {
+  // The page is on the stack, where it should reuse the memory that the search has finished with.
+  hint.no_inline()
+
+  var out = Page()
+  add_summary(edit out, design)
+  add_drawing(edit out, design.ring.cells, send)
+  add_arcs_to_paint(edit out, design.ring.cells, send)
+  add_sensor_angles(edit out, design.ring.sensors, send)
+  add_decoding_table(edit out, design.ring, send)
+  out.finish(send)
 }
 
-fn summary(design: Design) -> Text {
-  sensors = design.ring.sensors.with_noun("sensor", "sensors")
-  directions = design.ring.cells.size
-  """
-    {sensors}, {directions} directions, {degrees(1, directions).trim()} degrees apart
-    Found in {design.steps} search steps. All angles run clockwise, as seen from above.
-
-    """
+fn add_summary(edit out: Page, design: Design) {
+  out.add_number(design.ring.sensors)
+  out.add(if design.ring.sensors == 1 { " sensor, " } else { " sensors, " })
+  out.add_number(design.ring.cells.size)
+  out.add(" directions, ")
+  step = thousandths(1, design.ring.cells.size)
+  out.add_number(step / 1000)
+  out.add_chars(decimals(step), 4)
+  out.add(" degrees apart\nFound in ")
+  out.add_number(design.steps)
+  out.add(" search steps. All angles run clockwise, as seen from above.\n")
 }
 
-fn drawing(cells: Cells) -> Text {
-  var text = "RING\n"
-  text.add("It turns with the vane. Cell 0 is centered under the pointer, and # is paint.\n")
-  text.add("cell  degrees\n")
+fn add_drawing<E>(edit out: Page, cells: Cells, send: fn([u8]) fails E) {
+  out.add("\nRING\n")
+  out.add("It turns with the vane. Cell 0 is centered under the pointer, and # is paint.\n")
+  out.add("cell  degrees\n")
   for first in 0..cells.size by cells_per_row {
-    text.add("{right(first, 4)}  {degrees(first, cells.size)}  ")
-    for cell in first..min(first + cells_per_row, cells.size) {
-      text.push(if cells.is_painted(cell) { '#' } else { '.' })
-    }
-
-    text.add("\n")
+    out.add_chars(four_wide(first) | (spaces <<% 32), 6)
+    out.add_chars(degrees(first, cells.size, ' '), 8)
+    out.add_chars(' ', 1)
+    count = min(cells_per_row, cells.size - first)
+    out.add_line(count, (edit line) => spell(cells.window(first), 60, cell_symbols, edit line))
+    out.add_chars('\n', 1)
+    out.make_room(send)
   }
-
-  text
 }
 
 // A cell's edges are half a step to each side of its angle, so that a direction such as north is in
 // the middle of its reading, and not on a boundary.
-fn arcs_to_paint(cells: Cells) -> Text {
+fn add_arcs_to_paint<E>(edit out: Page, cells: Cells, send: fn([u8]) fails E) {
   half_steps = 2 * cells.size
-  var text = "ARCS TO PAINT\n"
-  text.add("Paint clockwise between these angles from the pointer. An arc may cross 0.\n")
-  text.add("   from       to\n")
+  out.add("\nARCS TO PAINT\n")
+  out.add("Paint clockwise between these angles from the pointer. An arc may cross 0.\n")
+  out.add("   from       to\n")
   arcs.each_painted_arc(cells, arc => {
-    from = (2 * arc.first - 1).floor_mod(half_steps)
-    text.add("{degrees(from, half_steps)}  {degrees(2 * arc.last + 1, half_steps)}\n")
+    from = if arc.first == 0 { half_steps - 1 } else { 2 * arc.first - 1 }
+    out.add_chars(degrees(from, half_steps, ' '), 8)
+    out.add_chars(' ', 1)
+    out.add_chars(degrees(2 * arc.last + 1, half_steps, '\n'), 8)
+    out.make_room(send)
   })
-
-  text
 }
 
-fn sensor_angles(sensors: SensorCount) -> Text {
-  var text = "SENSORS\n"
-  text.add("Fix them to the mast, at these angles from north. A sensor reads 1 over paint.\n")
-  text.add("sensor  degrees\n")
-  for sensor in 0..sensors { text.add("{right(sensor, 6)}  {degrees(sensor, sensors)}\n") }
-  text
-}
-
-fn decoding_table(ring: Ring) -> Text {
-  width = max(ring.sensors, "reading".size)
-  var text = "DECODING TABLE\n"
-  text.add("Sensor 0 is the rightmost digit. A reading that isn't listed means a fault.\n")
-  text.add("{"reading".pad_start(width)}  direction  degrees\n")
-  for reading in 0..1 << ring.sensors {
-    direction = ring.decode(Reading(reading)) else continue
-    digits = reading.to_radix(2, ring.sensors).pad_start(width)
-    text.add("{digits}  {right(direction, 9)}  {degrees(direction, ring.cells.size)}\n")
+fn add_sensor_angles<E>(edit out: Page, sensors: SensorCount, send: fn([u8]) fails E) {
+  out.add("\nSENSORS\n")
+  out.add("Fix them to the mast, at these angles from north. A sensor reads 1 over paint.\n")
+  out.add("sensor  degrees\n")
+  for sensor in 0..sensors {
+    out.add_number(sensor, width: 6)
+    out.add_chars(spaces, 2)
+    out.add_chars(degrees(sensor, sensors, '\n'), 8)
+    out.make_room(send)
   }
-
-  text
 }
 
-// Writes a fraction of a full turn in degrees, seven characters wide. The narrowest cell is 0.09
-// degrees, so it takes three places to locate its edges.
-fn degrees(parts: Int, whole: Int) -> Text {
+simd fn add_decoding_table<E>(edit out: Page, ring: Ring, send: fn([u8]) fails E) {
+  sensors = ring.sensors
+  width = max(sensors, "reading".size)
+  out.add("\nDECODING TABLE\n")
+  out.add("Sensor 0 is the rightmost digit. A reading that isn't listed means a fault.\n")
+  out.add_chars(spaces, width - "reading".size)
+  out.add("reading  direction  degrees\n")
+
+  // The readings that occur are picked out by a mask, as a branch on each would be mispredicted.
+  for first in 0..1 << sensors by 64 {
+    var listed = masks.bitmask_x64(at => ring.decode(Reading(first + at)) is not none)
+    while listed != 0 {
+      reading = Reading(first + masks.first_set_bit(listed))
+      listed = masks.clear_first_set_bit(listed)
+      direction = ring.decode(reading) else panic("it's listed")
+      out.make_room(send)
+      out.add_line(width + 21, (edit line) => {
+        digits = reading << (max_sensors - sensors)
+        line.store_le64(0, spaces)
+        line.store_le64(width - sensors, binary_digits[digits >> 6])
+        line.store_le64(width - sensors + 6, binary_digits[digits & 63])
+        line.store_le64(width, spaces)
+        line.store_le64(width + 7, four_wide(direction) | (spaces <<% 32))
+        line.store_le64(width + 13, degrees(direction, ring.cells.size, '\n'))
+      })
+    }
+  }
+}
+
+const spaces = chars("        ")
+
+// These spell six bits at a time. A reading starts with its highest bit, and cells with the lowest.
+const binary_digits: [Chars; 64] = arrays.filled_by(bits => chars(bits.to_radix(2, 6)))
+const cell_symbols: [Chars; 64] = arrays.filled_by(bits => chars(draw_six(bits)))
+
+fn draw_six(bits: Int) -> Text {
+  List.filled_by(6, cell => if (bits >> cell) & 1 == 1 { "#" } else { "." }).join("")
+}
+
+inline fn spell(bits: u64, count: Size, symbols: [Chars; 64], edit line: [u8]) {
+  for at in 0..count by 6 { line.store_le64(at, symbols[Int((bits >> at) & 63)]) }
+}
+
+// Each number below 1,000, three characters wide.
+const three_wide: [u32; 1000] = arrays.filled_by(number => u32(chars("{number}".pad_start(3))))
+
+// Setting these bits turns three spaces into zeros, and leaves digits as they are.
+const zero_fill = 0x10_10_10
+
+inline fn four_wide(number: Int) -> Chars {
+  require 0 <= number < 10_000
+
+  thousands = u32(number) / 1000
+  lead = if thousands == 0 { u32(' ') } else { ('0' + thousands) | (zero_fill << 8) }
+  Chars(lead | (three_wide[u32(number) % 1000] << 8))
+}
+
+// Writes a fraction of a full turn in degrees, seven characters wide, and then one more character.
+// The narrowest cell is 0.09 degrees, so it takes three places to locate its edges.
+inline fn degrees(parts: Int, whole: Int, after: u8) -> Chars {
+  angle = thousandths(parts, whole)
+  Chars(three_wide[angle / 1000]) | (decimals(angle) << 24) | (Chars(after) << 56)
+}
+
+inline fn thousandths(parts: Int, whole: Int) -> u32 {
   require 0 <= parts < whole
 
-  thousandths = (360_000 * parts + whole / 2) / whole
-  "{right(thousandths / 1000, 3)}.{(thousandths % 1000).zero_pad(3)}"
+  u32(360_000 * parts + whole / 2) / u32(whole)
 }
 
-fn right(number: Int, width: Size) -> Text { "{number}".pad_start(width) }
+// The decimal point, and the three places after it.
+inline fn decimals(angle: u32) -> Chars { '.' | (Chars(three_wide[angle % 1000] | zero_fill) << 8) }
 
-expect degrees(0, 1) == "  0.000"
-expect degrees(1, 7) == " 51.429"
-expect degrees(7919, 7920) == "359.955"
+expect degrees(0, 1, ' ') == chars("  0.000 ")
+expect degrees(1, 7, ' ') == chars(" 51.429 ")
+expect degrees(7919, 7920, '\n') == chars("359.955\n")
+expect four_wide(7) == chars("   7") and four_wide(3007) == chars("3007")

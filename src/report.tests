@@ -4,6 +4,12 @@ import ./model
 import ./necklaces
 import ./plain_report
 
+fn describe(design: Design) -> Text {
+  var printed = List<u8>()
+  write(design, piece => printed.extend(piece))
+  printed.into_text() else panic("it's ASCII")
+}
+
 // Angles are in thousandths of a degree.
 const full_turn = 360_000
 

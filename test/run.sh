@@ -35,5 +35,10 @@ expect_text err 'gave up after 10 search steps'
 expect_exit 4 sh -c '"$PROGRAM" 9 360 > /dev/full'
 expect_text err 'the output is incomplete'
 
+# The largest design doesn't fit in a pipe, so it's still being written when its reader leaves.
+{ "$PROGRAM" 12 3960 2> err || echo $? > code; } | head -n 1 > out
+expect_text code 141
+[ ! -s err ]
+
 expect_exit 0 "$PROGRAM" --help
 expect_text out usage
