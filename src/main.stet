@@ -3,7 +3,7 @@
 // Designs one painted ring and its sensor positions, so that only one sensor changes at each step.
 import cli
 import io
-import system
+import system { Env }
 import ./designer { NoDesign, Obstacle }
 import ./readings { SensorCount, max_sensors }
 import ./report
@@ -27,7 +27,7 @@ Options is cli.Cli {
 }
 
 fn main() -> u8 {
-  options = cli.read<Options>("weathervane") catch e { return cli.report(e) }
+  options = read_options() catch e { return cli.report(e) }
   design = designer.design(options.sensors, options.directions, options.budget) catch e {
     return report_no_design(options, e)
   }
@@ -37,6 +37,19 @@ fn main() -> u8 {
   }
 
   0
+}
+
+// The general parser takes a tenth of a run to set itself up, so the usual two numbers bypass it.
+fn read_options() -> Options {
+  two_numbers(Env.args()) else cli.read<Options>("weathervane")
+}
+
+fn two_numbers(words: [Setting]) -> Options? {
+  [sensors, directions] = words else return none
+  Options {
+    sensors: try SensorCount.of(try sensors.parse_digits(10)),
+    directions: try DirectionCount.of(try directions.parse_digits(10)),
+  }
 }
 
 // The report has its own buffer, so this writes directly. If the reader has gone, as after

@@ -71,3 +71,12 @@ test "refuses a wrong command line" with scenarios {
     expect refused.exit_code == 2 and refused.stdout == ""
   })
 }
+
+test "two words mean the same as they do to the general parser" with scenarios {
+  sensors = each("3", "03", "+3", "0", "13", "3x")
+  directions = each("6", "006", "0", "7", "6.0", "9223372036854775807", "9223372036854775808")
+  with_tool(() => {
+    expect run_command("{sensors} {directions}")
+      == run_command("{sensors} {directions} --budget 10000000")
+  })
+}
