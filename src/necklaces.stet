@@ -5,7 +5,7 @@
 //
 // The tables here depend only on the number of sensors, so they're made when the program is built.
 import arrays
-import ./readings { Reading, SensorCount, flip, max_sensors, reading_count, rotate }
+import ./readings { Reading, SensorCount, max_sensors, reading_count, rotate }
 
 // A necklace is usable if its rotations all differ. One such as 0101 would give the same reading in
 // two directions. Twelve sensors have the most usable ones.
@@ -26,19 +26,6 @@ pub inline fn containing(reading: Reading, sensors: SensorCount) -> Necklace {
 // Returns how many times its necklace's smallest reading has to be rotated to give this one.
 pub inline fn rotations(reading: Reading, sensors: SensorCount) -> Rotations {
   places.rotations[slot(reading, sensors)]
-}
-
-// A reading's necklace, and the one that changing each sensor leads to. A sensor that isn't there
-// leads to `unusable`, so that loops over `beside` have a fixed length and are unrolled.
-pub data Neighborhood { necklace: Necklace, beside: [Necklace; max_sensors] }
-
-pub inline fn neighborhood(reading: Reading, sensors: SensorCount) -> Neighborhood {
-  var beside = [Necklace(unusable); max_sensors]
-  for sensor in 0..max_sensors {
-    if sensor < sensors { beside[sensor] = containing(flip(reading, sensor), sensors) }
-  }
-
-  Neighborhood { necklace: containing(reading, sensors), beside }
 }
 
 // Returns a limit on the length of a closed chain.

@@ -1,6 +1,7 @@
 // The necklaces that are free to go on a chain, and how they're joined.
 import arrays
-import ./necklaces { Necklace, Neighborhood, necklace_count }
+import hint
+import ./necklaces { Necklace, necklace_count }
 import ./readings { Reading, SensorCount, flip, max_sensors }
 
 // An exit from a necklace is a one-bit change that leads to a free one. A necklace's rank is
@@ -14,17 +15,13 @@ const taken = 16 * one_exit
 // Bit s stands for the move that changes sensor s.
 pub type Moves = Reading
 
-pub const every_move = (1 << max_sensors) - 1
-
 pub fn Pool.full(sensors: SensorCount) -> Pool { full_pools[sensors - 1] }
 
 const full_pools: [Pool; max_sensors] = arrays.filled_by(at => fill(at + 1))
 
 fn fill(sensors: SensorCount) -> Pool {
   var pool = Pool { ranks: [taken; necklace_count] }
-  for reading in necklaces.usable_necklaces(sensors) {
-    pool.put_back(necklaces.neighborhood(reading, sensors))
-  }
+  for reading in necklaces.usable_necklaces(sensors) { pool.put_back(reading, sensors) }
 
   pool
 }
@@ -36,30 +33,62 @@ pub inline fn Pool.has_exit(self, necklace: Necklace) -> Bool { @ranks[necklace]
 // Returns whether this necklace is free, and is joined to another free one.
 pub inline fn Pool.is_reachable(self, necklace: Necklace) -> Bool { 0 < @ranks[necklace] < taken }
 
-pub inline fn Pool.remove(edit self, here: Neighborhood) {
-  @ranks[here.necklace] += taken
-  for sensor in 0..max_sensors { @ranks[here.beside[sensor]] -= one_exit }
+// Returns a necklace beside this reading that's reachable, if there's one.
+pub fn Pool.reachable_beside(self, reading: Reading, sensors: SensorCount) -> Necklace? {
+  hint.no_inline()
+
+  for sensor in 0..sensors {
+    necklace = necklaces.containing(flip(reading, sensor), sensors)
+    if @is_reachable(necklace) { return necklace }
+  }
+
+  none
 }
 
-pub inline fn Pool.put_back(edit self, here: Neighborhood) {
-  @ranks[here.necklace] -= taken
-  for sensor in 0..max_sensors { @ranks[here.beside[sensor]] += one_exit }
+// Takes this reading's necklace, and returns what `best_move` would then choose from all the moves.
+//
+// Two moves can lead to the same necklace, whose rank is then only right at the second. Going in
+// reverse makes that the lower sensor, which is the one that wins the tie.
+pub inline fn Pool.remove(edit self, reading: Reading, sensors: SensorCount) -> Int? {
+  @ranks[necklaces.containing(reading, sensors)] += taken
+  var best = taken
+
+  // This and the loop in `put_back` have a fixed length, so that they're unrolled.
+  for sensor in reverse 0..max_sensors {
+    if sensor < sensors {
+      edit rank = @ranks[necklaces.containing(flip(reading, sensor), sensors)]
+      rank -= one_exit
+      best = min(best, Int(rank) + sensor)
+    }
+  }
+
+  move_of_rank(best)
+}
+
+pub inline fn Pool.put_back(edit self, reading: Reading, sensors: SensorCount) {
+  @ranks[necklaces.containing(reading, sensors)] -= taken
+  for sensor in 0..max_sensors {
+    if sensor < sensors {
+      @ranks[necklaces.containing(flip(reading, sensor), sensors)] += one_exit
+    }
+  }
 }
 
 // Of these moves, returns the one to the free necklace with the fewest exits, which should be
 // visited before it's cut off (Warnsdorff's rule). The lowest sensor wins a tie.
-pub inline fn Pool.best_move(self, here: Neighborhood, moves: Moves) -> Int? {
-  var best = taken
-  if moves == every_move {
-    for sensor in 0..max_sensors { best = min(best, Int(@ranks[here.beside[sensor]]) + sensor) }
-  } else if moves != 0 {
-    for sensor in 0..max_sensors {
-      penalty = Int((~moves >> sensor) & 1) * taken
-      best = min(best, Int(@ranks[here.beside[sensor]]) + sensor + penalty)
-    }
+pub inline fn Pool.best_move(self, reading: Reading, sensors: SensorCount, moves: Moves) -> Int? {
+  var best = taken, rest = moves
+  while rest != 0 {
+    sensor = rest.trailing_zeros()
+    rest &= rest - 1
+    best = min(best, Int(@ranks[necklaces.containing(flip(reading, sensor), sensors)]) + sensor)
   }
 
-  if best < taken { best % one_exit } else { none }
+  move_of_rank(best)
+}
+
+inline fn move_of_rank(rank: Size) -> Int? {
+  if rank < taken { rank % one_exit } else { none }
 }
 
 // Returns true only if more than `limit` paths of 1 to `depth` moves lead from this reading through
@@ -74,6 +103,8 @@ pub fn Pool.has_more_paths_than(
   sensors: SensorCount,
   depth: Size,
 ) -> Bool {
+  hint.no_inline()
+
   var paths_to = [0; necklace_count], is_on_trail = [false; necklace_count]
   var reading = from, total = 0
   paths_to[necklaces.containing(from, sensors)] = 1

@@ -5,12 +5,11 @@ fn count_paths(edit pool: Pool, from: Reading, sensors: SensorCount, depth: Int,
   var count = 0
   for sensor in 0..sensors {
     next = flip(from, sensor)
-    there = necklaces.neighborhood(next, sensors)
-    if depth == 0 or count >= most or not pool.has(there.necklace) { continue }
+    if depth == 0 or count >= most or not pool.has(necklaces.containing(next, sensors)) { continue }
 
-    pool.remove(there)
+    _ = pool.remove(next, sensors)
     count += 1 + count_paths(edit pool, next, sensors, depth - 1, most - count - 1)
-    pool.put_back(there)
+    pool.put_back(next, sensors)
   }
 
   count
@@ -21,9 +20,7 @@ test "never counts more paths than there are" (sensors: SensorCount, depth: u8, 
   from = usable[Sim.below(usable.size)]
   var pool = Pool.full(sensors)
   for reading in usable {
-    if reading == from or Sim.below(256) < crowding {
-      pool.remove(necklaces.neighborhood(reading, sensors))
-    }
+    if reading == from or Sim.below(256) < crowding { _ = pool.remove(reading, sensors) }
   }
 
   paths = count_paths(edit pool, from, sensors, depth % 16, 2000)
@@ -34,6 +31,6 @@ test "never counts more paths than there are" (sensors: SensorCount, depth: u8, 
 
 test "a short trail finds a thousand paths through a full pool" {
   var pool = Pool.full(12)
-  pool.remove(necklaces.neighborhood(1, 12))
+  _ = pool.remove(1, 12)
   expect pool.has_more_paths_than(1000, 1, 12, 15)
 }

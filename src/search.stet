@@ -38,7 +38,7 @@ pub fn find_chain(sensors: SensorCount, length: Size, budget: Size) -> Attempt {
         :closed(twist) => return Attempt { outcome: :found(Chain { slots, length, twist }), steps }
         :out_of_steps if steps == budget => return Attempt { outcome: :out_of_budget, steps }
         :out_of_steps => is_settled = false
-        :dead_end => unused.remove(necklaces.neighborhood(start, sensors))
+        :dead_end => { _ = unused.remove(start, sensors) }
       }
     }
 
@@ -62,10 +62,10 @@ simd fn run_from(
   tested claim result.1 <= allowed
 
   sensors = goal.sensors
-  home = necklaces.neighborhood(goal.start, sensors)
+  home = necklaces.containing(goal.start, sensors)
   var free = copy unused, untried = [Moves(0); max_usable]
   var reading = goal.start, position: Size = 0
-  var way_home = home.beside[0], has_counted = false
+  var way_home = home, has_counted = false
   for steps_left in reverse 0..allowed {
     chain[position] = reading
     changes_left = goal.length - position
@@ -74,17 +74,16 @@ simd fn run_from(
     }
 
     // The chain has to end beside its start.
-    var here = necklaces.neighborhood(reading, sensors)
-    free.remove(here)
+    var best = free.remove(reading, sensors)
     var moves: Moves = 0
-    if changes_left > 1 and free.has_exit(home.necklace) {
+    if changes_left > 1 and free.has_exit(home) {
       moves = goal.moves_in_range(reading, changes_left - 1)
 
       // Most turns cut off every way home long before the chain is full. No step from here can
       // then close it, so if there are more of them than the turn has left, that's how it ends.
       // Counting them is far quicker than taking them.
       if not free.is_reachable(way_home) and changes_left > sensors + 1 and not has_counted {
-        if home.beside.first_where(way => free.is_reachable(way)) is some(way) {
+        if free.reachable_beside(goal.start, sensors) is some(way) {
           way_home = way
         } else {
           // Any move is in range for this many steps.
@@ -95,8 +94,13 @@ simd fn run_from(
       }
     }
 
+    if best is some(sensor) and (moves >> sensor) & 1 == 0 {
+      best = free.best_move(reading, sensors, moves)
+    }
+
+    // Go on by the best move, after backing up as far as it takes to find one.
     loop {
-      if free.best_move(here, moves) is some(sensor) {
+      if best is some(sensor) {
         untried[position] = moves & ~(1 << sensor)
         reading = flip(reading, sensor)
         position += 1
@@ -104,10 +108,10 @@ simd fn run_from(
       }
 
       if position == 0 { return (:dead_end, steps_left) }
-      free.put_back(here)
+      free.put_back(reading, sensors)
       position -= 1
       (reading, moves) = (chain[position], untried[position])
-      here = necklaces.neighborhood(reading, sensors)
+      best = free.best_move(reading, sensors, moves)
     }
   }
 
@@ -149,7 +153,8 @@ inline fn Goal.closing_twist(self, last: Reading) -> Size? {
 
 // Returns the moves after which the chain could still close with this many changes.
 inline fn Goal.moves_in_range(self, reading: Reading, changes_left: Int) -> Moves {
-  if changes_left >= @sensors { return pool.every_move }
+  all = Moves((1 << @sensors) - 1)
+  if changes_left >= @sensors { return all }
 
   var moves: Moves = 0
   for end in @ends[..@end_count] {
@@ -157,7 +162,7 @@ inline fn Goal.moves_in_range(self, reading: Reading, changes_left: Int) -> Move
     wrong = reading ^ end.reading
     distance = wrong.count_ones()
     moves |= if distance - 1 <= changes_left { wrong } else { 0 }
-    moves |= if distance + 1 <= changes_left { pool.every_move } else { 0 }
+    moves |= if distance + 1 <= changes_left { all } else { 0 }
   }
 
   moves
