@@ -14,7 +14,7 @@ pub type NoDesign = impossible(Obstacle) | gave_up(steps: Size)
 
 pub fn design(sensors: SensorCount, directions: Int, budget: Size) -> Design {
   require directions > 0
-  tested claim if succeeds {
+  claim if succeeds {
     result.ring.sensors == sensors
       and result.ring.cells.size == directions
       and result.steps <= budget
@@ -60,7 +60,7 @@ fn counting_obstacle(sensors: SensorCount, directions: Int) -> Obstacle? {
 // those edges.
 fn paint(chain: Chain, sensors: SensorCount, directions: CellCount) -> Cells {
   require directions == sensors * chain.readings().size
-  tested claim result.size == directions
+  claim result.size == directions
 
   readings = chain.readings()
   var sensor_for_bit = [0; max_sensors], end = readings[0]

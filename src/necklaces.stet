@@ -4,6 +4,8 @@
 // so the reading rotates. A ring that gives one reading of a necklace therefore gives them all.
 //
 // The tables here depend only on the number of sensors, so they're made when the program is built.
+part necklaces_proofs
+
 import arrays
 import ./readings { Reading, SensorCount, max_sensors, reading_count, rotate }
 
@@ -38,7 +40,7 @@ type Places { necklaces: [Necklace; 2 * reading_count], rotations: [Rotations; 2
 
 inline fn slot(reading: Reading, sensors: SensorCount) -> Size { (1 << sensors) + Int(reading) }
 
-const places = find_places()
+const places: TestedPlaces = find_places()
 
 fn find_places() -> Places {
   var found = Places { necklaces: [unusable; 2 * reading_count], rotations: [0; 2 * reading_count] }

@@ -2,9 +2,11 @@
 //
 // The ring has one cell for each direction, and turns with the vane. Cells, directions and sensors
 // are all numbered clockwise from 0. When the vane points in direction 0, cell 0 is under sensor 0.
+part ring_proofs
+
 import ./cells { CellCount, Cells }
 import ./necklaces { necklace_count, unusable }
-import ./readings { Reading, SensorCount, reading_count }
+import ./readings { Reading, SensorCount, reading_count, rotate }
 
 // Turning the ring by the gap between two sensors rotates its reading. So for each necklace that
 // the ring gives, `table` needs only the direction of its smallest reading.
@@ -14,12 +16,12 @@ pub type Ring {
   gap: Gap,
   table: Table,
 }
-  tested claim @cells.size > 0, @cells.size == @sensors * @gap
-  tested claim changes_one_sensor(@sensors, @cells)
-  tested claim every direction in 0..@cells.size {
+  claim @cells.size > 0, @cells.size == @sensors * @gap
+  claim changes_one_sensor(@sensors, @cells)
+  claim every direction in 0..@cells.size {
     look_up(@sensors, @gap, @table, read(@sensors, @cells, direction)) == direction
   }
-  tested claim every reading in 0..reading_count {
+  claim every reading in 0..reading_count {
     if look_up(@sensors, @gap, @table, Reading(reading)) is some(direction) {
       direction < @cells.size and read(@sensors, @cells, direction) == reading
     }
@@ -33,21 +35,48 @@ const absent = 0xffff
 // Turns the ring by the gap between two sensors, and returns none if it breaks a rule on the way.
 // The rest of the circle repeats those steps, with their readings rotated.
 pub fn Ring.checked(sensors: SensorCount, cells: Cells) -> Ring? {
-  tested claim if result is some(ring) { ring.sensors == sensors and ring.cells == cells }
+  claim if result is some(ring) { ring.sensors == sensors and ring.cells == cells }
 
   if cells.size == 0 or cells.size % sensors != 0 { return none }
 
   gap = cells.size / sensors
   var table = [u16(absent); necklace_count], reading = read(sensors, cells, 0)
   for direction in 0..gap {
+    invariant if direction < gap { reading == read(sensors, cells, direction) }
+    invariant every done in 0..direction { step_changes_one_sensor(sensors, cells, done) }
+    invariant every done in 0..direction {
+      look_up(sensors, gap, table, read(sensors, cells, done)) == done
+    }
+
+    invariant has_right_entries(sensors, cells, table)
+
     next = read(sensors, cells, if direction + 1 < cells.size { direction + 1 } else { 0 })
     necklace = necklaces.containing(reading, sensors)
     if (reading ^ next).count_ones() != 1 { return none }
     if necklace == unusable or table[necklace] != absent { return none }
 
+    proof entry_is_right(sensors, cells, gap, direction)
     table[necklace] =
       u16(around(direction - necklaces.rotations(reading, sensors) * gap, cells.size))
     reading = next
+  }
+
+  prove every direction in 0..cells.size { step_changes_one_sensor(sensors, cells, direction) } by {
+    every_step_changes_one(sensors, cells, gap, direction)
+  }
+
+  prove every direction in 0..cells.size {
+    look_up(sensors, gap, table, read(sensors, cells, direction)) == direction
+  } by {
+    every_direction_decodes(sensors, cells, gap, table, direction)
+  }
+
+  prove every pattern in 0..reading_count {
+    if look_up(sensors, gap, table, Reading(pattern)) is some(direction) {
+      direction < cells.size and read(sensors, cells, direction) == pattern
+    }
+  } by {
+    only_true_readings_decode(sensors, cells, gap, table, Reading(pattern))
   }
 
   Ring { sensors, cells, gap, table }
@@ -60,11 +89,11 @@ inline fn around(place: Int, circle: Size) -> Int {
 
 // Returns the direction that gives this reading, or none if no direction does.
 pub inline fn Ring.decode(self, reading: Reading) -> Size? {
-  tested claim every direction in 0..@cells.size {
+  claim every direction in 0..@cells.size {
     (result == direction) == (read(@sensors, @cells, direction) == reading)
   }
 
-  tested claim if result is some(direction) { direction < @cells.size }
+  claim if result is some(direction) { direction < @cells.size }
 
   look_up(@sensors, @gap, @table, reading)
 }
@@ -109,7 +138,7 @@ proof fn mix_is_either(before: u16, after: u16, early: u16) {
 // Returns what the sensors see when the vane points in this direction.
 fn read(sensors: SensorCount, cells: Cells, direction: Size) -> Reading {
   require direction < cells.size
-  tested claim every sensor in 0..16 {
+  claim every sensor in 0..16 {
     is_set(result, sensor) == (sensor < sensors and sees_paint(sensors, cells, direction, sensor))
   }
 

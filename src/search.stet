@@ -17,8 +17,8 @@ pub data Attempt { outcome: Outcome, steps: Size }
 
 pub fn find_chain(sensors: SensorCount, length: Size, budget: Size) -> Attempt {
   require length > 0
-  tested claim result.steps <= budget
-  tested claim if result.outcome is :out_of_budget { result.steps == budget }
+  claim result.steps <= budget
+  claim if result.outcome is :out_of_budget { result.steps == budget }
 
   // A start tends to close a chain quickly or to flounder for millions of steps. So each gets a
   // short turn, and those that haven't been ruled out get twice as long in the next round.
@@ -59,7 +59,7 @@ simd fn run_from(
   allowed: Size,
   edit chain: [Reading; max_usable],
 ) -> (Progress, Size) {
-  tested claim result.1 <= allowed
+  claim result.1 <= allowed
 
   sensors = goal.sensors
   home = necklaces.containing(goal.start, sensors)

@@ -1,0 +1,184 @@
+// Why it's enough to check one gap of a ring, and to keep one direction for each necklace.
+part of ring
+
+// Returns the direction that's this many gaps further on.
+spec fn turned(direction: Int, gaps: Int, gap: Int, circle: Int) -> Int {
+  place = direction + gaps * gap
+  if place >= circle { place - circle } else { place }
+}
+
+// Each entry is the direction in which the ring gives its necklace's smallest reading.
+spec fn has_right_entries(sensors: SensorCount, cells: Cells, table: Table) -> Bool {
+  every necklace in 0..necklace_count {
+    if table[necklace] != absent { is_right_entry(sensors, cells, necklace, table[necklace]) }
+  }
+}
+
+spec fn is_right_entry(sensors: SensorCount, cells: Cells, necklace: Int, entry: Int) -> Bool {
+  necklace != unusable
+    and 0 <= entry < cells.size
+    and necklaces.containing(read(sensors, cells, entry), sensors) == necklace
+    and necklaces.rotations(read(sensors, cells, entry), sensors) == 0
+}
+
+proof fn one_gap_rotates(sensors: SensorCount, cells: Cells, gap: Gap, direction: Size) {
+  require cells.size == sensors * gap, direction < cells.size
+
+  spec later = turned(direction, 1, gap, cells.size)
+  spec before = read(sensors, cells, direction)
+  spec after = read(sensors, cells, later)
+  claim before < 1 << sensors, after == rotate(before, sensors)
+
+  prove cells.size / sensors == gap
+  prove every sensor in 0..sensors {
+    is_set(after, sensor) == is_set(before, if sensor == 0 { sensors - 1 } else { sensor - 1 })
+  } by {
+    sees_what_the_last_saw(sensors, cells, gap, direction, sensor)
+  }
+
+  is_rotation(before, after, sensors)
+}
+
+proof fn sees_what_the_last_saw(
+  sensors: SensorCount,
+  cells: Cells,
+  gap: Gap,
+  direction: Size,
+  sensor: Size,
+) {
+  require cells.size == sensors * gap, direction < cells.size, sensor < sensors
+
+  spec last = if sensor == 0 { sensors - 1 } else { sensor - 1 }
+  spec later = turned(direction, 1, gap, cells.size)
+  claim sees_paint(sensors, cells, later, sensor) == sees_paint(sensors, cells, direction, last)
+
+  prove cells.size / sensors == gap
+  prove (sensor * gap - later).floor_mod(cells.size)
+    == (last * gap - direction).floor_mod(cells.size)
+}
+
+proof fn is_rotation(before: Reading, after: Reading, sensors: SensorCount) {
+  require every sensor in 0..16 {
+    if sensor < sensors {
+      is_set(after, sensor) == is_set(before, if sensor == 0 { sensors - 1 } else { sensor - 1 })
+    } else {
+      not is_set(before, sensor) and not is_set(after, sensor)
+    }
+  }
+
+  claim before < 1 << sensors and after == rotate(before, sensors) by bits
+}
+
+proof fn rotating_keeps_distance(a: Reading, b: Reading, sensors: SensorCount) {
+  require a < 1 << sensors, b < 1 << sensors
+  claim (rotate(a, sensors) ^ rotate(b, sensors)).count_ones() == (a ^ b).count_ones() by bits
+}
+
+proof fn every_step_changes_one(sensors: SensorCount, cells: Cells, gap: Gap, direction: Size) {
+  require cells.size == sensors * gap, direction < cells.size
+  require every first in 0..gap { step_changes_one_sensor(sensors, cells, first) }
+  claim step_changes_one_sensor(sensors, cells, direction)
+
+  if direction >= gap {
+    spec earlier = direction - gap
+    every_step_changes_one(sensors, cells, gap, earlier)
+    one_gap_rotates(sensors, cells, gap, earlier)
+    one_gap_rotates(sensors, cells, gap, earlier + 1)
+    prove (earlier + 1) % cells.size == earlier + 1
+    prove (direction + 1) % cells.size == turned(earlier + 1, 1, gap, cells.size)
+    rotating_keeps_distance(
+      read(sensors, cells, earlier),
+      read(sensors, cells, earlier + 1),
+      sensors,
+    )
+  }
+}
+
+// Turning by some gaps keeps the reading in its necklace, and rotates it that many times.
+proof fn gaps_rotate(sensors: SensorCount, cells: Cells, gap: Gap, direction: Size, gaps: Size) {
+  require cells.size == sensors * gap, direction < cells.size, gaps <= sensors
+  require necklaces.containing(read(sensors, cells, direction), sensors) != unusable
+
+  spec later = turned(direction, gaps, gap, cells.size)
+  spec before = read(sensors, cells, direction)
+  spec after = read(sensors, cells, later)
+  claim 0 <= later < cells.size, necklaces.rotations(before, sensors) < sensors
+  claim necklaces.containing(after, sensors) == necklaces.containing(before, sensors)
+  claim necklaces.rotations(after, sensors)
+    == turned(necklaces.rotations(before, sensors), gaps, 1, sensors)
+
+  one_gap_rotates(sensors, cells, gap, direction)
+  necklaces.rotating_counts_up(before, sensors)
+  if gaps > 0 {
+    spec earlier = turned(direction, gaps - 1, gap, cells.size)
+    gaps_rotate(sensors, cells, gap, direction, gaps - 1)
+    prove gaps * gap <= cells.size
+    prove later == turned(earlier, 1, gap, cells.size)
+    one_gap_rotates(sensors, cells, gap, earlier)
+    necklaces.rotating_counts_up(read(sensors, cells, earlier), sensors)
+  }
+}
+
+proof fn entry_is_right(sensors: SensorCount, cells: Cells, gap: Gap, direction: Size) {
+  require cells.size == sensors * gap, direction < cells.size
+  require necklaces.containing(read(sensors, cells, direction), sensors) != unusable
+
+  spec reading = read(sensors, cells, direction)
+  spec count = necklaces.rotations(reading, sensors)
+  spec entry = around(direction - count * gap, cells.size)
+  claim reading < 1 << sensors, count < sensors, count * gap < cells.size
+  claim is_right_entry(sensors, cells, necklaces.containing(reading, sensors), entry)
+
+  one_gap_rotates(sensors, cells, gap, direction)
+  necklaces.rotating_counts_up(reading, sensors)
+  gaps_rotate(sensors, cells, gap, direction, sensors - count)
+  prove entry == turned(direction, sensors - count, gap, cells.size)
+}
+
+proof fn every_direction_decodes(
+  sensors: SensorCount,
+  cells: Cells,
+  gap: Gap,
+  table: Table,
+  direction: Size,
+) {
+  require cells.size == sensors * gap, direction < cells.size
+  require has_right_entries(sensors, cells, table)
+  require every first in 0..gap {
+    look_up(sensors, gap, table, read(sensors, cells, first)) == first
+  }
+
+  claim look_up(sensors, gap, table, read(sensors, cells, direction)) == direction
+
+  if direction >= gap {
+    spec earlier = read(sensors, cells, direction - gap)
+    every_direction_decodes(sensors, cells, gap, table, direction - gap)
+    one_gap_rotates(sensors, cells, gap, direction - gap)
+    one_gap_rotates(sensors, cells, gap, direction)
+    necklaces.rotating_counts_up(earlier, sensors)
+    prove (necklaces.rotations(earlier, sensors) + 1) * gap <= cells.size
+  }
+}
+
+proof fn only_true_readings_decode(
+  sensors: SensorCount,
+  cells: Cells,
+  gap: Gap,
+  table: Table,
+  reading: Reading,
+) {
+  require cells.size == sensors * gap, has_right_entries(sensors, cells, table)
+  claim if look_up(sensors, gap, table, reading) is some(direction) {
+    direction < cells.size and read(sensors, cells, direction) == reading
+  }
+
+  if reading < 1 << sensors and table[necklaces.containing(reading, sensors)] != absent {
+    spec entry = table[necklaces.containing(reading, sensors)]
+    spec count = necklaces.rotations(reading, sensors)
+    spec direction = turned(entry, count, gap, cells.size)
+    necklaces.rotating_counts_up(reading, sensors)
+    gaps_rotate(sensors, cells, gap, entry, count)
+    one_gap_rotates(sensors, cells, gap, direction)
+    necklaces.places_differ(reading, read(sensors, cells, direction), sensors)
+  }
+}
