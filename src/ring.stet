@@ -48,6 +48,7 @@ pub fn Ring.checked(sensors: SensorCount, cells: Cells) -> Ring? {
       look_up(sensors, gap, table, read(sensors, cells, done)) == done
     }
 
+    // The proof finds this by itself, but it's what makes the table right for a whole necklace.
     invariant has_right_entries(sensors, cells, table)
 
     next = read(sensors, cells, if direction + 1 < cells.size { direction + 1 } else { 0 })

@@ -29,7 +29,6 @@ proof fn one_gap_rotates(sensors: SensorCount, cells: Cells, gap: Gap, direction
   spec after = read(sensors, cells, later)
   claim before < 1 << sensors, after == rotate(before, sensors)
 
-  prove cells.size / sensors == gap
   prove every sensor in 0..sensors {
     is_set(after, sensor) == is_set(before, if sensor == 0 { sensors - 1 } else { sensor - 1 })
   } by {
@@ -53,8 +52,6 @@ proof fn sees_what_the_last_saw(
   claim sees_paint(sensors, cells, later, sensor) == sees_paint(sensors, cells, direction, last)
 
   prove cells.size / sensors == gap
-  prove (sensor * gap - later).floor_mod(cells.size)
-    == (last * gap - direction).floor_mod(cells.size)
 }
 
 proof fn is_rotation(before: Reading, after: Reading, sensors: SensorCount) {
@@ -84,8 +81,6 @@ proof fn every_step_changes_one(sensors: SensorCount, cells: Cells, gap: Gap, di
     every_step_changes_one(sensors, cells, gap, earlier)
     one_gap_rotates(sensors, cells, gap, earlier)
     one_gap_rotates(sensors, cells, gap, earlier + 1)
-    prove (earlier + 1) % cells.size == earlier + 1
-    prove (direction + 1) % cells.size == turned(earlier + 1, 1, gap, cells.size)
     rotating_keeps_distance(
       read(sensors, cells, earlier),
       read(sensors, cells, earlier + 1),
@@ -108,12 +103,9 @@ proof fn gaps_rotate(sensors: SensorCount, cells: Cells, gap: Gap, direction: Si
     == turned(necklaces.rotations(before, sensors), gaps, 1, sensors)
 
   one_gap_rotates(sensors, cells, gap, direction)
-  necklaces.rotating_counts_up(before, sensors)
   if gaps > 0 {
     spec earlier = turned(direction, gaps - 1, gap, cells.size)
     gaps_rotate(sensors, cells, gap, direction, gaps - 1)
-    prove gaps * gap <= cells.size
-    prove later == turned(earlier, 1, gap, cells.size)
     one_gap_rotates(sensors, cells, gap, earlier)
     necklaces.rotating_counts_up(read(sensors, cells, earlier), sensors)
   }
@@ -130,9 +122,7 @@ proof fn entry_is_right(sensors: SensorCount, cells: Cells, gap: Gap, direction:
   claim is_right_entry(sensors, cells, necklaces.containing(reading, sensors), entry)
 
   one_gap_rotates(sensors, cells, gap, direction)
-  necklaces.rotating_counts_up(reading, sensors)
   gaps_rotate(sensors, cells, gap, direction, sensors - count)
-  prove entry == turned(direction, sensors - count, gap, cells.size)
 }
 
 proof fn every_direction_decodes(
@@ -156,7 +146,6 @@ proof fn every_direction_decodes(
     one_gap_rotates(sensors, cells, gap, direction - gap)
     one_gap_rotates(sensors, cells, gap, direction)
     necklaces.rotating_counts_up(earlier, sensors)
-    prove (necklaces.rotations(earlier, sensors) + 1) * gap <= cells.size
   }
 }
 
