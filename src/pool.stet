@@ -1,6 +1,4 @@
 // The necklaces that are free to go on a chain, and how they're joined.
-import arrays
-import hint
 import ./necklaces { Necklace, necklace_count }
 import ./readings { Reading, SensorCount, flip, max_sensors }
 
@@ -17,7 +15,7 @@ pub type Moves = Reading
 
 pub fn Pool.full(sensors: SensorCount) -> Pool { full_pools[sensors - 1] }
 
-const full_pools: [Pool; max_sensors] = arrays.filled_by(at => fill(at + 1))
+const full_pools = List.filled_by(max_sensors, at => fill(at + 1))
 
 fn fill(sensors: SensorCount) -> Pool {
   var pool = Pool { ranks: [taken; necklace_count] }
@@ -35,8 +33,6 @@ pub inline fn Pool.is_reachable(self, necklace: Necklace) -> Bool { 0 < @ranks[n
 
 // Returns a necklace beside this reading that's reachable, if there's one.
 pub fn Pool.reachable_beside(self, reading: Reading, sensors: SensorCount) -> Necklace? {
-  hint.no_inline()
-
   for sensor in 0..sensors {
     necklace = necklaces.containing(flip(reading, sensor), sensors)
     if @is_reachable(necklace) { return necklace }
@@ -103,8 +99,6 @@ pub fn Pool.has_more_paths_than(
   sensors: SensorCount,
   depth: Size,
 ) -> Bool {
-  hint.no_inline()
-
   var paths_to = [0; necklace_count], is_on_trail = [false; necklace_count]
   var reading = from, total = 0
   paths_to[necklaces.containing(from, sensors)] = 1

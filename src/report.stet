@@ -1,6 +1,4 @@
 // Writes a design as text for the person who builds it.
-import arrays
-import hint
 import masks
 import ./arcs
 import ./cells { Cells }
@@ -13,9 +11,6 @@ const cells_per_row = 60
 
 // Passes the text to `send`, a piece at a time.
 pub fn write<E>(design: Design, send: fn([u8]) fails E) {
-  // The page is on the stack, where it should reuse the memory that the search has finished with.
-  hint.no_inline()
-
   var out = Page()
   add_summary(edit out, design)
   add_drawing(edit out, design.ring.cells, send)
@@ -113,19 +108,19 @@ simd fn add_decoding_table<E>(edit out: Page, ring: Ring, send: fn([u8]) fails E
 const spaces = chars("        ")
 
 // These spell six bits at a time. A reading starts with its highest bit, and cells with the lowest.
-const binary_digits: [Chars; 64] = arrays.filled_by(bits => chars(bits.to_radix(2, 6)))
-const cell_symbols: [Chars; 64] = arrays.filled_by(bits => chars(draw_six(bits)))
+const binary_digits = List.filled_by(64, bits => chars(bits.to_radix(2, 6)))
+const cell_symbols = List.filled_by(64, bits => chars(draw_six(bits)))
 
 fn draw_six(bits: Int) -> Text {
   List.filled_by(6, cell => if (bits >> cell) & 1 == 1 { "#" } else { "." }).join("")
 }
 
-inline fn spell(bits: u64, count: Size, symbols: [Chars; 64], edit line: [u8]) {
+inline fn spell(bits: u64, count: Size, symbols: [Chars], edit line: [u8]) {
   for at in 0..count by 6 { line.store_le64(at, symbols[Int((bits >> at) & 63)]) }
 }
 
 // Each number below 1,000, three characters wide.
-const three_wide: [u32; 1000] = arrays.filled_by(number => u32(chars("{number}".pad_start(3))))
+const three_wide = List.filled_by(1000, number => u32(chars("{number}".pad_start(3))))
 
 // Setting these bits turns three spaces into zeros, and leaves digits as they are.
 const zero_fill = 0x10_10_10
