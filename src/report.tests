@@ -22,26 +22,49 @@ fn rows(printed: Str, title: Str) -> List<List<Str>> {
   section.lines()[3..].map(line => line.words().list())
 }
 
-type Vane { arcs: List<(Int, Int)>, sensors: List<Int> }
+// `paint` has an item for each thousandth of a degree around the ring.
+type Vane { paint: List<Bool>, arc_count: Size, sensors: List<Int> }
 
 fn Vane.new(printed: Str) -> Vane {
-  Vane {
-    arcs: rows(printed, "ARCS TO PAINT").map(row => (angle(row[0]), angle(row[1]))),
-    sensors: rows(printed, "SENSORS").map(row => angle(row[1])),
+  arcs_to_paint = rows(printed, "ARCS TO PAINT")
+  var paint = List.filled(full_turn, false)
+  for row in arcs_to_paint {
+    (from, to) = (angle(row[0]), angle(row[1]))
+    if from < to {
+      paint[from..to].fill(true)
+    } else {
+      paint[from..].fill(true)
+      paint[..to].fill(true)
+    }
   }
+
+  sensors = rows(printed, "SENSORS").map(row => angle(row[1]))
+  Vane { paint, arc_count: arcs_to_paint.size, sensors }
 }
 
-fn Vane.is_painted(self, at: Int) -> Bool {
-  @arcs.any(((from, to)) => (at - from).floor_mod(full_turn) < (to - from).floor_mod(full_turn))
-}
+fn Vane.is_painted(self, at: Int) -> Bool { @paint[at.floor_mod(full_turn)] }
 
 fn Vane.reading(self, wind: Int) -> Text {
-  @sensors.reversed().map(at => if @is_painted(at - wind) { "1" } else { "0" }).join("")
+  var digits = ""
+  for at in reverse @sensors {
+    digits.push(if @is_painted(at - wind) { '1' } else { '0' })
+  }
+
+  digits
 }
 
+// Returns whether this angle is `parts / whole` of a turn, to the nearest thousandth of a degree.
+fn is_nearest(at: Int, parts: Int, whole: Int) -> Bool {
+  2 * (at * whole - parts * full_turn).abs() <= whole
+}
+
+// There are only 367 requests that have a ring, so this tries them all.
 fn with_printed_designs(check: fn(Str, Size, Size)) {
-  (sensors, directions) = each((1, 2), (4, 8), (5, 30), (7, 126), (8, 16), (9, 360), (12, 3960))
-  check(describe(designer.design(sensors, directions, 20_000)), sensors, directions)
+  sensors = SensorCount(each(1, 3, 4, 5, 6, 7, 8, 9, 10, 11, 12))
+  for length in 2..=necklaces.longest_chain(sensors) by 2 {
+    directions = sensors * length
+    check(describe(designer.design(sensors, directions, 20_000)), sensors, directions)
+  }
 }
 
 test "a vane that's built as printed gives the table's reading across each direction" {
@@ -56,23 +79,39 @@ test "a vane that's built as printed gives the table's reading across each direc
     for row in table {
       direction = row[1].to_int() else panic("it's a direction")
       wind = angle(row[2])
-      expect 2 * (wind * directions - direction * full_turn).abs() <= directions
+      expect is_nearest(wind, direction, directions)
       expect vane.reading(wind - almost_half_a_step) == row[0]
       expect vane.reading(wind + almost_half_a_step) == row[0]
       readings[direction] = row[0]
     }
 
     expect model.is_gray_code(readings)
+
+    // Each boundary takes a sensor across an edge. That uses up all of the crossings in a turn, so
+    // no reading can change anywhere else.
+    expect 2 * vane.arc_count * sensors == directions
+  })
+}
+
+test "the summary and the sensors are those that were asked for" {
+  set_time_limit(120s)
+  with_printed_designs((printed, sensors, directions) => {
+    summary = printed.cut('\n').0.words().list()
+    expect summary[0] == "{sensors}" and summary[2] == "{directions}"
+    expect is_nearest(angle(summary[4]), 1, directions)
+    for sensor, row in rows(printed, "SENSORS") {
+      expect row[0] == "{sensor}" and is_nearest(angle(row[1]), sensor, sensors)
+    }
   })
 }
 
 test "the drawing shows the same ring as the arcs" {
+  set_time_limit(120s)
   with_printed_designs((printed, _, directions) => {
     vane = Vane(printed)
     var cell = 0
     for row in rows(printed, "RING") {
-      expect row[0] == "{cell}"
-      expect 2 * (angle(row[1]) * directions - cell * full_turn).abs() <= directions
+      expect row[0] == "{cell}" and is_nearest(angle(row[1]), cell, directions)
       for symbol in row[2].bytes {
         expect symbol == if vane.is_painted(cell * full_turn / directions) { '#' } else { '.' }
         cell += 1
@@ -85,10 +124,7 @@ test "the drawing shows the same ring as the arcs" {
 
 test "every design is printed just as the plain version prints it" {
   set_time_limit(120s)
-  sensors = SensorCount(each(1..=12))
-  for length in 2..=necklaces.longest_chain(sensors) by 2 {
-    directions = sensors * length
-    printed = describe(designer.design(sensors, directions, 20_000))
+  with_printed_designs((printed, sensors, directions) => {
     expect printed == plain_report.describe(sensors, directions)
-  }
+  })
 }
