@@ -1,4 +1,5 @@
 // These tests build a weathervane from nothing but the printed text, and turn it in the wind.
+import crc
 import ./designer
 import ./model
 import ./necklaces
@@ -127,4 +128,34 @@ test "every design is printed just as the plain version prints it" {
   with_printed_designs((printed, sensors, directions) => {
     expect printed == plain_report.describe(sensors, directions)
   })
+}
+
+const sweep_sums: [u8] = embed "../test/sweep.sums"
+const posix_crc = crc.HighCrc.of(0x04c1_1db7, 32)
+
+// Returns what the command cksum prints. Its sum covers the data and then the data's size.
+fn cksum(data: [u8]) -> Text {
+  var sum = posix_crc.update_raw(0, data), size = data.size
+  while size > 0 {
+    sum = posix_crc.update_raw(sum, [u8.wrap(size)])
+    size >>= 8
+  }
+
+  "{~sum} {data.size}"
+}
+
+test "test/sweep.sh holds the built program to the text that's tested here" {
+  set_time_limit(120s)
+  var lines = ""
+  for sensors in 1..=max_sensors {
+    most = sensors * necklaces.longest_chain(sensors)
+    var printed = ""
+    for directions in 2 * sensors..=most by 2 * sensors {
+      printed.add(describe(designer.design(sensors, directions, 20_000)))
+    }
+
+    if most > 0 { lines.add("{sensors} {most} {cksum(printed)}\n") }
+  }
+
+  expect lines == sweep_sums.utf8()
 }

@@ -1,7 +1,7 @@
 #!/bin/sh
-# Runs the built program, $PROGRAM, on every request that has a ring for 9 to 12 sensors. The other
-# tests don't run the optimized machine code, so this compares all that it prints with a checksum
-# of what the plain version printed.
+# Runs the built program, $PROGRAM, on every request that has a ring. The other tests don't run the
+# optimized machine code, so this compares all that it prints with the checksums in sweep.sums.
+# src/report.tests shows that those belong to the text that it builds its vanes from.
 set -e
 set -u
 
@@ -11,6 +11,9 @@ sweep() {
   done
 }
 
-{ sweep 9 504; sweep 10 960; sweep 11 2046; sweep 12 3960; } > out
-sum=$(cksum < out)
-[ "$sum" = "1304167361 16030446" ] || { echo "the sweep printed other designs: $sum"; exit 1; }
+# Each line has a number of sensors, their most directions, and what cksum prints.
+while read -r sensors most expected; do
+  sweep "$sensors" "$most" > out
+  sum=$(cksum < out)
+  [ "$sum" = "$expected" ] || { echo "$sensors sensors got other designs: $sum"; exit 1; }
+done < "$(dirname "$0")/sweep.sums"
