@@ -35,13 +35,22 @@ pub fn Cells.fill_between_edges(edit self) {
 // Returns 64 cells from this one on, with the first in the lowest bit.
 pub inline fn Cells.window(self, first: Size) -> u64 {
   require first < @size
+  claim every cell in first..min(first + 64, @size) {
+    has_bit(result, cell - first) == @is_painted(cell)
+  }
 
   (@words[first / 64] >> (first % 64)) | (@words[first / 64 + 1] <<% 1 <<% (63 - first % 64))
 }
 
 // Returns the first cell from this one on that isn't of this color, or else `size`.
 pub inline fn Cells.skip(self, from: Size, painted: Bool) -> Size {
+  claim min(from, @size) <= result <= @size
+  claim every cell in from..result { @is_painted(cell) == painted }
+  claim result == @size or @is_painted(result) != painted
+
   for first in from..@size by 64 {
+    invariant every cell in from..min(first, @size) { @is_painted(cell) == painted }
+
     others = if painted { ~@window(first) } else { @window(first) }
     if others != 0 { return min(first + others.trailing_zeros(), @size) }
   }
