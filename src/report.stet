@@ -1,5 +1,6 @@
 // Writes a design as text for the person who builds it.
 import masks
+import ./angles { Angle }
 import ./arcs
 import ./cells { Cells }
 import ./designer { Design }
@@ -25,7 +26,7 @@ fn add_summary(edit out: Page, design: Design) {
   out.add(if design.ring.sensors == 1 { " sensor, " } else { " sensors, " })
   out.add_number(design.ring.cells.size)
   out.add(" directions, ")
-  step = thousandths(1, design.ring.cells.size)
+  step = angles.of_fraction(1, design.ring.cells.size)
   out.add_number(step / 1000)
   out.add_chars(decimals(step), 4)
   out.add(" degrees apart\nFound in ")
@@ -39,7 +40,7 @@ fn add_drawing<E>(edit out: Page, cells: Cells, send: fn([u8]) fails E) {
   out.add("cell  degrees\n")
   for first in 0..cells.size by cells_per_row {
     out.add_chars(four_wide(first) | (spaces <<% 32), 6)
-    out.add_chars(degrees(first, cells.size, ' '), 8)
+    out.add_chars(degrees(angles.of_fraction(first, cells.size), ' '), 8)
     out.add_chars(' ', 1)
     count = min(cells_per_row, cells.size - first)
     out.add_line(count, (edit line) => spell(cells.window(first), 60, cell_symbols, edit line))
@@ -48,20 +49,21 @@ fn add_drawing<E>(edit out: Page, cells: Cells, send: fn([u8]) fails E) {
   }
 }
 
-// A cell's edges are half a step to each side of its angle, so that a direction such as north is in
-// the middle of its reading, and not on a boundary.
 fn add_arcs_to_paint<E>(edit out: Page, cells: Cells, send: fn([u8]) fails E) {
-  half_steps = 2 * cells.size
   out.add("\nARCS TO PAINT\n")
   out.add("Paint clockwise between these angles from the pointer. An arc may cross 0.\n")
   out.add("   from       to\n")
   arcs.each_painted_arc(cells, arc => {
-    from = if arc.first == 0 { half_steps - 1 } else { 2 * arc.first - 1 }
-    out.add_chars(degrees(from, half_steps, ' '), 8)
-    out.add_chars(' ', 1)
-    out.add_chars(degrees(2 * arc.last + 1, half_steps, '\n'), 8)
+    (from, to) = angles.of_arc(arc, cells.size)
+    add_arc(edit out, from, to)
     out.make_room(send)
   })
+}
+
+inline fn add_arc(edit out: Page, from: Angle, to: Angle) {
+  out.add_chars(degrees(from, ' '), 8)
+  out.add_chars(' ', 1)
+  out.add_chars(degrees(to, '\n'), 8)
 }
 
 fn add_sensor_angles<E>(edit out: Page, sensors: SensorCount, send: fn([u8]) fails E) {
@@ -69,19 +71,22 @@ fn add_sensor_angles<E>(edit out: Page, sensors: SensorCount, send: fn([u8]) fai
   out.add("Fix them to the mast, at these angles from north. A sensor reads 1 over paint.\n")
   out.add("sensor  degrees\n")
   for sensor in 0..sensors {
-    out.add_number(sensor, width: 6)
-    out.add_chars(spaces, 2)
-    out.add_chars(degrees(sensor, sensors, '\n'), 8)
+    add_sensor(edit out, sensor, angles.of_fraction(sensor, sensors))
     out.make_room(send)
   }
 }
 
+inline fn add_sensor(edit out: Page, sensor: Size, angle: Angle) {
+  out.add_number(sensor, width: 6)
+  out.add_chars(spaces, 2)
+  out.add_chars(degrees(angle, '\n'), 8)
+}
+
 simd fn add_decoding_table<E>(edit out: Page, ring: Ring, send: fn([u8]) fails E) {
   sensors = ring.sensors
-  width = max(sensors, "reading".size)
   out.add("\nDECODING TABLE\n")
   out.add("Sensor 0 is the rightmost digit. A reading that isn't listed means a fault.\n")
-  out.add_chars(spaces, width - "reading".size)
+  out.add_chars(spaces, reading_width(sensors) - "reading".size)
   out.add("reading  direction  degrees\n")
 
   // The readings that occur are picked out by a mask, as a branch on each would be mispredicted.
@@ -92,18 +97,32 @@ simd fn add_decoding_table<E>(edit out: Page, ring: Ring, send: fn([u8]) fails E
       listed = masks.clear_first_set_bit(listed)
       direction = ring.decode(reading) else panic("it's listed")
       out.make_room(send)
-      out.add_line(width + 21, (edit line) => {
-        digits = reading << (max_sensors - sensors)
-        line.store_le64(0, spaces)
-        line.store_le64(width - sensors, binary_digits[digits >> 6])
-        line.store_le64(width - sensors + 6, binary_digits[digits & 63])
-        line.store_le64(width, spaces)
-        line.store_le64(width + 7, four_wide(direction) | (spaces <<% 32))
-        line.store_le64(width + 13, degrees(direction, ring.cells.size, '\n'))
-      })
+      angle = angles.of_fraction(direction, ring.cells.size)
+      add_table_row(edit out, sensors, reading, direction, angle)
     }
   }
 }
+
+inline fn add_table_row(
+  edit out: Page,
+  sensors: SensorCount,
+  reading: Reading,
+  direction: Size,
+  angle: Angle,
+) {
+  width = reading_width(sensors)
+  out.add_line(width + 21, (edit line) => {
+    digits = reading << (max_sensors - sensors)
+    line.store_le64(0, spaces)
+    line.store_le64(width - sensors, binary_digits[digits >> 6])
+    line.store_le64(width - sensors + 6, binary_digits[digits & 63])
+    line.store_le64(width, spaces)
+    line.store_le64(width + 7, four_wide(direction) | (spaces <<% 32))
+    line.store_le64(width + 13, degrees(angle, '\n'))
+  })
+}
+
+inline fn reading_width(sensors: SensorCount) -> Size { max(sensors, "reading".size) }
 
 const spaces = chars("        ")
 
@@ -133,23 +152,17 @@ inline fn four_wide(number: Int) -> Chars {
   Chars(lead | (three_wide[u32(number) % 1000] << 8))
 }
 
-// Writes a fraction of a full turn in degrees, seven characters wide, and then one more character.
-// The narrowest cell is 0.09 degrees, so it takes three places to locate its edges.
-inline fn degrees(parts: Int, whole: Int, after: u8) -> Chars {
-  angle = thousandths(parts, whole)
+// Writes an angle in degrees, seven characters wide, and then one more character.
+inline fn degrees(angle: Angle, after: u8) -> Chars {
   Chars(three_wide[angle / 1000]) | (decimals(angle) << 24) | (Chars(after) << 56)
 }
 
-inline fn thousandths(parts: Int, whole: Int) -> u32 {
-  require 0 <= parts < whole
-
-  u32(360_000 * parts + whole / 2) / u32(whole)
+// The decimal point, and the three places after it.
+inline fn decimals(angle: Angle) -> Chars {
+  '.' | (Chars(three_wide[angle % 1000] | zero_fill) << 8)
 }
 
-// The decimal point, and the three places after it.
-inline fn decimals(angle: u32) -> Chars { '.' | (Chars(three_wide[angle % 1000] | zero_fill) << 8) }
-
-expect degrees(0, 1, ' ') == chars("  0.000 ")
-expect degrees(1, 7, ' ') == chars(" 51.429 ")
-expect degrees(7919, 7920, '\n') == chars("359.955\n")
+expect degrees(angles.of_fraction(0, 1), ' ') == chars("  0.000 ")
+expect degrees(angles.of_fraction(1, 7), ' ') == chars(" 51.429 ")
+expect degrees(angles.of_fraction(7919, 7920), '\n') == chars("359.955\n")
 expect four_wide(7) == chars("   7") and four_wide(3007) == chars("3007")
