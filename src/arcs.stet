@@ -4,58 +4,50 @@ import ./cells { Cells }
 // An arc runs clockwise from its first cell to its last, and may pass cell 0 on the way.
 pub data Arc { first: Size, last: Size }
 
-// Visits the arcs in order of their first cells. A ring of one color has no edges, and so no arcs.
-pub fn each_painted_arc<E>(cells: Cells, visit: fn(Arc) fails E) {
+// The arcs come in order of their first cells. A ring of one color has no edges, and so no arcs.
+pub inline fn first_painted(cells: Cells) -> Arc? {
   require cells.size > 0
-
-  // Each arc is painted from edge to edge, and comes after the ones before it.
-  claim before visit_arc(arc, _) { is_whole_arc(arc, cells) }
-  claim before visit_arc(arc, _) {
-    every visit_arc(earlier, _) returned _ { earlier.first <= earlier.last < arc.first }
+  claim if result is some(arc) { is_whole_arc(arc, cells) }
+  claim every cell in 0..cells.size {
+    if has_bare_cell(cells) and cells.is_painted(cell) { is_to_come(cell, result, cells) }
   }
 
-  // No paint is left out.
-  claim if succeeds and has_bare_cell(cells) {
-    every cell in 0..cells.size {
-      if cells.is_painted(cell) {
-        any visit_arc(arc, _) returned _ { covers(arc, cell) }
-      }
-    }
-  }
-
-  // This many cells at the start belong to the last arc.
-  wrapped = if cells.is_painted(cells.size - 1) { cells.skip(0, painted: true) } else { 0 }
-  var first = cells.skip(wrapped, painted: false)
-  while first < cells.size {
-    invariant wrapped <= first <= cells.size
-    invariant if first < cells.size {
-      cells.is_painted(first)
-        and not cells.is_painted(if first == 0 { cells.size - 1 } else { first - 1 })
-    }
-
-    invariant if first < cells.size {
-      every visit_arc(earlier, _) returned _ { earlier.first <= earlier.last < first }
-    }
-
-    invariant every cell in wrapped..first {
-      if cells.is_painted(cell) {
-        any visit_arc(arc, _) returned _ { covers(arc, cell) }
-      }
-    }
-
-    invariant if first == cells.size and 0 < wrapped < cells.size {
-      any visit_arc(arc, _) returned _ { arc.first > arc.last and arc.last == wrapped - 1 }
-    }
-
-    end = cells.skip(first, painted: true)
-    last = if end == cells.size and wrapped > 0 { wrapped - 1 } else { end - 1 }
-    visit_arc(Arc { first, last }, visit)
-    first = cells.skip(end, painted: false)
-  }
+  next_from(cells, wrapped_count(cells))
 }
 
-// A claim can't name the calls of `visit` itself, so they all go through here.
-inline fn visit_arc<E>(arc: Arc, visit: fn(Arc) fails E) { visit(arc) }
+pub inline fn next_painted(cells: Cells, previous: Arc) -> Arc? {
+  proved require is_whole_arc(previous, cells)
+  claim if result is some(arc) {
+    is_whole_arc(arc, cells) and previous.first <= previous.last < arc.first
+  }
+
+  claim every cell in 0..cells.size {
+    if cells.is_painted(cell) and is_to_come(cell, previous, cells) {
+      covers(previous, cell) or is_to_come(cell, result, cells)
+    }
+  }
+
+  if previous.last < previous.first { none } else { next_from(cells, previous.last + 1) }
+}
+
+inline fn next_from(cells: Cells, from: Size) -> Arc? {
+  first = cells.skip(from, painted: false)
+  if first == cells.size { return none }
+
+  end = cells.skip(first, painted: true)
+  wrapped = if end == cells.size { wrapped_count(cells) } else { 0 }
+  Arc { first, last: if wrapped > 0 { wrapped - 1 } else { end - 1 } }
+}
+
+// This many cells at the start belong to the last arc.
+inline fn wrapped_count(cells: Cells) -> Size {
+  if cells.is_painted(cells.size - 1) { cells.skip(0, painted: true) } else { 0 }
+}
+
+// This cell, if it's painted, belongs to the arc `next` or to one after it.
+pub spec fn is_to_come(cell: Int, next: Arc?, cells: Cells) -> Bool {
+  next is some(arc) and cells.size > 0 and (cell >= arc.first or cell < wrapped_count(cells))
+}
 
 pub spec fn covers(arc: Arc, cell: Int) -> Bool {
   if arc.first <= arc.last {

@@ -1,8 +1,13 @@
 import ./cell_lists { to_cells }
 
 fn painted_arcs(colors: [Bool]) -> List<Arc> {
-  var arcs = List<Arc>()
-  each_painted_arc(to_cells(colors), arc => arcs.push(arc))
+  cells = to_cells(colors)
+  var arcs = List<Arc>(), next = first_painted(cells)
+  while next is some(arc) {
+    arcs.push(arc)
+    next = next_painted(cells, arc)
+  }
+
   arcs
 }
 

@@ -1,24 +1,60 @@
 // Writes a design as text for the person who builds it.
+part report_proofs
+
 import masks
-import ./angles { Angle }
+import ./angles { Angle, is_between, is_in_cell, is_within_step }
 import ./arcs
 import ./cells { Cells }
 import ./designer { Design }
 import ./page { Chars, Page, chars }
 import ./readings { Reading, SensorCount, max_sensors }
-import ./ring { Ring }
+import ./ring { Ring, is_partly_bare, is_set, read, sees_paint }
 
 const cells_per_row = 60
 
 // Passes the text to `send`, a piece at a time.
 pub fn write<E>(design: Design, send: fn([u8]) fails E) {
+  // Paint the listed arcs, and mount a sensor at its listed angle. It then reads what a row of the
+  // table says, in any wind that's of that row's direction and not on a boundary.
+  claim before add_table_row(_, _, reading, direction) {
+    every add_sensor(_, sensor, angle) returned _ {
+      every wind in -angles.full_turn..angles.full_turn {
+        if is_within_step(wind, direction, design.ring.cells.size, 2) {
+          is_in_listed_arc((angle - wind).floor_mod(angles.full_turn)) == is_set(reading, sensor)
+        }
+      }
+    }
+  }
+
+  // That's the whole vane, and every sensor and every direction is listed.
+  claim before add_arc(_, _, _) { add_table_row never called }
+  claim before add_sensor(_, _, _) { add_table_row never called }
+  claim if succeeds {
+    add_sensor.calls.size == design.ring.sensors
+      and every direction in 0..design.ring.cells.size { is_in_table(direction) }
+  }
+
   var out = Page()
   add_summary(edit out, design)
   add_drawing(edit out, design.ring.cells, send)
+  proof is_partly_bare(design.ring)
   add_arcs_to_paint(edit out, design.ring.cells, send)
+  prove every at in 0..angles.full_turn {
+    not has_color(design.ring.cells, at, not is_in_listed_arc(at))
+  }
+
   add_sensor_angles(edit out, design.ring.sensors, send)
+  proof sensors_are_over_cells(design.ring)
   add_decoding_table(edit out, design.ring, send)
   out.finish(send)
+}
+
+spec fn is_in_listed_arc(at: Int) -> Bool {
+  any add_arc(_, from, to) returned _ { is_between(from, at, to) }
+}
+
+spec fn is_in_table(direction: Int) -> Bool {
+  any add_table_row(direction: listed) returned _ { listed == direction }
 }
 
 fn add_summary(edit out: Page, design: Design) {
@@ -50,14 +86,34 @@ fn add_drawing<E>(edit out: Page, cells: Cells, send: fn([u8]) fails E) {
 }
 
 fn add_arcs_to_paint<E>(edit out: Page, cells: Cells, send: fn([u8]) fails E) {
+  proved require cells.size > 0, arcs.has_bare_cell(cells)
+  claim if succeeds {
+    every cell in 0..cells.size {
+      every at in 0..angles.full_turn {
+        if is_in_cell(at, cell, cells.size) { is_in_listed_arc(at) == cells.is_painted(cell) }
+      }
+    }
+  }
+
   out.add("\nARCS TO PAINT\n")
   out.add("Paint clockwise between these angles from the pointer. An arc may cross 0.\n")
   out.add("   from       to\n")
-  arcs.each_painted_arc(cells, arc => {
+  var next = arcs.first_painted(cells)
+  while next is some(arc) {
+    invariant if next is some(coming) { arcs.is_whole_arc(coming, cells) }
+    invariant every add_arc(_, start, end) returned _ { encloses_only_paint(start, end, cells) }
+    invariant every cell in 0..cells.size {
+      if cells.is_painted(cell) and not arcs.is_to_come(cell, next, cells) {
+        any add_arc(_, start, end) returned _ { encloses(start, end, cell, cells.size) }
+      }
+    }
+
     (from, to) = angles.of_arc(arc, cells.size)
+    proof arc_is_right(arc, cells, from, to)
     add_arc(edit out, from, to)
     out.make_room(send)
-  })
+    next = arcs.next_painted(cells, arc)
+  }
 }
 
 inline fn add_arc(edit out: Page, from: Angle, to: Angle) {
@@ -67,6 +123,16 @@ inline fn add_arc(edit out: Page, from: Angle, to: Angle) {
 }
 
 fn add_sensor_angles<E>(edit out: Page, sensors: SensorCount, send: fn([u8]) fails E) {
+  claim before add_sensor(_, sensor, angle) {
+    sensor == add_sensor.calls.size and angles.is_nearest(angle, sensor, sensors)
+  }
+
+  claim every add_sensor(_, sensor, angle) returned _ {
+    sensor < sensors and angles.is_nearest(angle, sensor, sensors)
+  }
+
+  claim if succeeds { add_sensor.calls.size == sensors }
+
   out.add("\nSENSORS\n")
   out.add("Fix them to the mast, at these angles from north. A sensor reads 1 over paint.\n")
   out.add("sensor  degrees\n")
@@ -83,6 +149,21 @@ inline fn add_sensor(edit out: Page, sensor: Size, angle: Angle) {
 }
 
 simd fn add_decoding_table<E>(edit out: Page, ring: Ring, send: fn([u8]) fails E) {
+  claim before add_table_row(_, sensors, reading, direction, angle) {
+    sensors == ring.sensors
+      and direction < ring.cells.size
+      and reading == read(ring.sensors, ring.cells, direction)
+      and angles.is_nearest(angle, direction, ring.cells.size)
+  }
+
+  claim before add_table_row(_, _, reading) {
+    every add_table_row(_, _, earlier) returned _ { earlier < reading }
+  }
+
+  claim if succeeds {
+    every direction in 0..ring.cells.size { is_in_table(direction) }
+  }
+
   sensors = ring.sensors
   out.add("\nDECODING TABLE\n")
   out.add("Sensor 0 is the rightmost digit. A reading that isn't listed means a fault.\n")
@@ -91,8 +172,17 @@ simd fn add_decoding_table<E>(edit out: Page, ring: Ring, send: fn([u8]) fails E
 
   // The readings that occur are picked out by a mask, as a branch on each would be mispredicted.
   for first in 0..1 << sensors by 64 {
+    invariant every direction in 0..ring.cells.size {
+      if read(ring.sensors, ring.cells, direction) < first { is_in_table(direction) }
+    }
+
     var listed = masks.bitmask_x64(at => ring.decode(Reading(first + at)) is not none)
     while listed != 0 {
+      invariant every direction in 0..ring.cells.size {
+        given = read(ring.sensors, ring.cells, direction)
+        given >= first + 64 or has_bit(listed, given - first) or is_in_table(direction)
+      }
+
       reading = Reading(first + masks.first_set_bit(listed))
       listed = masks.clear_first_set_bit(listed)
       direction = ring.decode(reading) else panic("it's listed")

@@ -129,6 +129,21 @@ pub proof fn no_wild_reading(ring: Ring, direction: Size, early: Reading) {
   mix_is_either(before, after, early)
 }
 
+// A ring that was painted all over would never change a sensor.
+pub proof fn is_partly_bare(ring: Ring) {
+  claim any cell in 0..ring.cells.size { not ring.cells.is_painted(cell) }
+
+  spec before = read(ring.sensors, ring.cells, 0)
+  spec after = read(ring.sensors, ring.cells, 1 % ring.cells.size)
+  prove step_changes_one_sensor(ring.sensors, ring.cells, 0)
+  some_sensor_differs(before, after)
+}
+
+proof fn some_sensor_differs(a: u16, b: u16) {
+  require (a ^ b).count_ones() == 1
+  claim any sensor in 0..16 { is_set(a, sensor) != is_set(b, sensor) } by bits
+}
+
 proof fn mix_is_either(before: u16, after: u16, early: u16) {
   require (before ^ after).count_ones() == 1
 
@@ -137,7 +152,7 @@ proof fn mix_is_either(before: u16, after: u16, early: u16) {
 }
 
 // Returns what the sensors see when the vane points in this direction.
-fn read(sensors: SensorCount, cells: Cells, direction: Size) -> Reading {
+pub fn read(sensors: SensorCount, cells: Cells, direction: Size) -> Reading {
   require direction < cells.size
   claim every sensor in 0..16 {
     is_set(result, sensor) == (sensor < sensors and sees_paint(sensors, cells, direction, sensor))
@@ -154,13 +169,13 @@ fn read(sensors: SensorCount, cells: Cells, direction: Size) -> Reading {
 }
 
 // Turning the ring clockwise brings the cells before a sensor under it.
-spec fn sees_paint(sensors: Int, cells: Cells, direction: Int, sensor: Int) -> Bool {
+pub spec fn sees_paint(sensors: Int, cells: Cells, direction: Int, sensor: Int) -> Bool {
   sensors > 0
     and cells.size > 0
     and cells.is_painted((sensor * (cells.size / sensors) - direction).floor_mod(cells.size))
 }
 
-spec fn is_set(reading: u16, sensor: Int) -> Bool {
+pub spec fn is_set(reading: u16, sensor: Int) -> Bool {
   0 <= sensor < 16 and (reading >> sensor) & 1 == 1
 }
 
