@@ -8,6 +8,9 @@ const margin = 512
 
 pub type Page { bytes: [u8; page_size + margin], size: Int } where 0 <= size <= page_size + margin
 
+// What has been added, and not yet sent.
+pub spec fn Page.unsent(self) -> [u8] { @bytes[..@size] }
+
 // Up to eight characters, with the first in the lowest byte.
 pub type Chars = u64
 
@@ -20,6 +23,8 @@ pub fn chars(text: Str) -> Chars {
 pub inline fn Page.new() -> Page { Page { bytes: [0; page_size + margin], size: 0 } }
 
 pub fn Page.add(edit self, text: Str) {
+  claim @unsent() == (old self).unsent() + text.bytes
+
   @bytes[@size..@size + text.size].copy_from(text.bytes)
   @size += text.size
 }
@@ -27,6 +32,7 @@ pub fn Page.add(edit self, text: Str) {
 // Adds the first `count` of these characters.
 pub inline fn Page.add_chars(edit self, word: Chars, count: Size) {
   require count <= 8
+  claim @unsent() == (old self).unsent() + word.le_bytes()[..count]
 
   @bytes.store_le64(@size, word)
   @size += count
@@ -57,11 +63,28 @@ pub fn Page.add_number(edit self, number: Size, width: Size = 0) {
 }
 
 pub inline fn Page.make_room<E>(edit self, send: fn([u8]) fails E) {
+  // No byte is lost, changed or sent twice.
+  claim send_piece.calls.size <= 1
+  claim if succeeds {
+    (not send_piece called and @unsent() == (old self).unsent())
+      or any send_piece(piece, _) returned _ { piece + @unsent() == (old self).unsent() }
+  }
+
   if @size < page_size { return }
 
-  send(@bytes[..page_size])
+  send_piece(@bytes[..page_size], send)
   @bytes.copy_items(page_size, 0, margin)
   @size -= page_size
 }
 
-pub fn Page.finish<E>(self, send: fn([u8]) fails E) { send(@bytes[..@size]) }
+pub fn Page.finish<E>(self, send: fn([u8]) fails E) {
+  claim send_piece.calls.size <= 1
+  claim if succeeds {
+    any send_piece(piece, _) returned _ { piece == @unsent() }
+  }
+
+  send_piece(@bytes[..@size], send)
+}
+
+// A claim can't name the calls of `send` itself, so they all go through here.
+inline fn send_piece<E>(piece: [u8], send: fn([u8]) fails E) { send(piece) }
