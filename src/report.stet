@@ -6,9 +6,10 @@ import ./angles { Angle, is_between, is_in_cell, is_within_step }
 import ./arcs
 import ./cells { Cells }
 import ./designer { Design }
-import ./page { Chars, Page, chars }
+import ./page { Page }
 import ./readings { Reading, SensorCount, max_sensors }
-import ./ring { Ring, is_partly_bare, is_set, read, sees_paint }
+import ./ring { Ring, is_partly_bare, is_set, read }
+import ./spelling { decimals, degrees, four_wide, six_cells, six_digits, spaces }
 
 const cells_per_row = 60
 
@@ -75,14 +76,18 @@ fn add_drawing<E>(edit out: Page, cells: Cells, send: fn([u8]) fails E) {
   out.add("It turns with the vane. Cell 0 is centered under the pointer, and # is paint.\n")
   out.add("cell  degrees\n")
   for first in 0..cells.size by cells_per_row {
-    out.add_chars(four_wide(first) | (spaces <<% 32), 6)
+    out.add_chars(four_wide(first), 6)
     out.add_chars(degrees(angles.of_fraction(first, cells.size), ' '), 8)
     out.add_chars(' ', 1)
     count = min(cells_per_row, cells.size - first)
-    out.add_line(count, (edit line) => spell(cells.window(first), 60, cell_symbols, edit line))
+    out.add_line(count, (edit line) => draw_cells(cells.window(first), edit line))
     out.add_chars('\n', 1)
     out.make_room(send)
   }
+}
+
+inline fn draw_cells(bits: u64, edit line: [u8]) {
+  for at in 0..cells_per_row by 6 { line.store_le64(at, six_cells(bits >> at)) }
 }
 
 fn add_arcs_to_paint<E>(edit out: Page, cells: Cells, send: fn([u8]) fails E) {
@@ -204,55 +209,12 @@ inline fn add_table_row(
   out.add_line(width + 21, (edit line) => {
     digits = reading << (max_sensors - sensors)
     line.store_le64(0, spaces)
-    line.store_le64(width - sensors, binary_digits[digits >> 6])
-    line.store_le64(width - sensors + 6, binary_digits[digits & 63])
+    line.store_le64(width - sensors, six_digits(digits >> 6))
+    line.store_le64(width - sensors + 6, six_digits(digits & 63))
     line.store_le64(width, spaces)
-    line.store_le64(width + 7, four_wide(direction) | (spaces <<% 32))
+    line.store_le64(width + 7, four_wide(direction))
     line.store_le64(width + 13, degrees(angle, '\n'))
   })
 }
 
 inline fn reading_width(sensors: SensorCount) -> Size { max(sensors, "reading".size) }
-
-const spaces = chars("        ")
-
-// These spell six bits at a time. A reading starts with its highest bit, and cells with the lowest.
-const binary_digits = List.filled_by(64, bits => chars(bits.to_radix(2, 6)))
-const cell_symbols = List.filled_by(64, bits => chars(draw_six(bits)))
-
-fn draw_six(bits: Int) -> Text {
-  List.filled_by(6, cell => if (bits >> cell) & 1 == 1 { "#" } else { "." }).join("")
-}
-
-inline fn spell(bits: u64, count: Size, symbols: [Chars], edit line: [u8]) {
-  for at in 0..count by 6 { line.store_le64(at, symbols[Int((bits >> at) & 63)]) }
-}
-
-// Each number below 1,000, three characters wide.
-const three_wide = List.filled_by(1000, number => u32(chars("{number}".pad_start(3))))
-
-// Setting these bits turns three spaces into zeros, and leaves digits as they are.
-const zero_fill = 0x10_10_10
-
-inline fn four_wide(number: Int) -> Chars {
-  require 0 <= number < 10_000
-
-  thousands = u32(number) / 1000
-  lead = if thousands == 0 { u32(' ') } else { ('0' + thousands) | (zero_fill << 8) }
-  Chars(lead | (three_wide[u32(number) % 1000] << 8))
-}
-
-// Writes an angle in degrees, seven characters wide, and then one more character.
-inline fn degrees(angle: Angle, after: u8) -> Chars {
-  Chars(three_wide[angle / 1000]) | (decimals(angle) << 24) | (Chars(after) << 56)
-}
-
-// The decimal point, and the three places after it.
-inline fn decimals(angle: Angle) -> Chars {
-  '.' | (Chars(three_wide[angle % 1000] | zero_fill) << 8)
-}
-
-expect degrees(angles.of_fraction(0, 1), ' ') == chars("  0.000 ")
-expect degrees(angles.of_fraction(1, 7), ' ') == chars(" 51.429 ")
-expect degrees(angles.of_fraction(7919, 7920), '\n') == chars("359.955\n")
-expect four_wide(7) == chars("   7") and four_wide(3007) == chars("3007")
