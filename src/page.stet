@@ -48,11 +48,8 @@ pub inline fn Page.add_line(edit self, count: Size, fill: fn(edit [u8])) {
 
 pub const max_line = 96
 
-// Adds a number, after enough spaces to make it `width` wide.
-pub fn Page.add_number(edit self, number: Size, width: Size = 0) {
+pub fn Page.add_number(edit self, number: Size) {
   digits = if number == 0 { 1 } else { number.ilog10() + 1 }
-  for _ in digits..width { @add_chars(' ', 1) }
-
   var rest = number
   for at in reverse @size..@size + digits {
     @bytes[at] = '0' + u8(rest % 10)

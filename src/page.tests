@@ -5,8 +5,8 @@ fn sent_by(fill: fn(edit Page)) -> List<u8> {
   sent
 }
 
-test "a number is written in decimal, and is never cut to fit" (number: Size, width: u8) {
-  expect sent_by((edit page) => page.add_number(number, width)) == "{number}".pad_start(width).bytes
+test "a number is written in decimal" (number: Size) {
+  expect sent_by((edit page) => page.add_number(number)) == "{number}".bytes
 }
 
 test "each power of ten takes one more digit" {

@@ -9,7 +9,9 @@ import ./designer { Design }
 import ./page { Page }
 import ./readings { Reading, SensorCount, max_sensors }
 import ./ring { Ring, is_partly_bare, is_set, read }
-import ./spelling { decimals, degrees, four_wide, six_cells, six_digits, spaces }
+import ./spelling {
+  angle_text, decimals, degrees, four_digits, four_wide, six_cells, six_digits, spaces,
+}
 
 const cells_per_row = 60
 
@@ -76,17 +78,37 @@ fn add_drawing<E>(edit out: Page, cells: Cells, send: fn([u8]) fails E) {
   out.add("It turns with the vane. Cell 0 is centered under the pointer, and # is paint.\n")
   out.add("cell  degrees\n")
   for first in 0..cells.size by cells_per_row {
-    out.add_chars(four_wide(first), 6)
-    out.add_chars(degrees(angles.of_fraction(first, cells.size), ' '), 8)
-    out.add_chars(' ', 1)
-    count = min(cells_per_row, cells.size - first)
-    out.add_line(count, (edit line) => draw_cells(cells.window(first), edit line))
-    out.add_chars('\n', 1)
+    add_drawing_row(edit out, cells, first, angles.of_fraction(first, cells.size))
     out.make_room(send)
   }
 }
 
+inline fn add_drawing_row(edit out: Page, cells: Cells, first: Size, angle: Angle) {
+  claim out.unsent()
+    == (old out).unsent()
+      + four_digits(first)
+      + "  ".bytes
+      + angle_text(angle)
+      + "  ".bytes
+      + cells_text(cells, first)
+      + ['\n']
+
+  out.add_chars(four_wide(first), 6)
+  out.add_chars(degrees(angle, ' '), 8)
+  out.add_chars(' ', 1)
+  count = min(cells_per_row, cells.size - first)
+  out.add_line(count, (edit line) => draw_cells(cells.window(first), edit line))
+  out.add_chars('\n', 1)
+}
+
+spec fn cells_text(cells: Cells, first: Size) -> [u8] {
+  range_list(first, min(first + cells_per_row, cells.size))
+    .map(cell => spelling.cell_symbol(0 <= cell < cells.size and cells.is_painted(cell)))
+}
+
 inline fn draw_cells(bits: u64, edit line: [u8]) {
+  claim every at in 0..cells_per_row { line.get(at) == spelling.cell_symbol(has_bit(bits, at)) }
+
   for at in 0..cells_per_row by 6 { line.store_le64(at, six_cells(bits >> at)) }
 }
 
@@ -122,6 +144,8 @@ fn add_arcs_to_paint<E>(edit out: Page, cells: Cells, send: fn([u8]) fails E) {
 }
 
 inline fn add_arc(edit out: Page, from: Angle, to: Angle) {
+  claim out.unsent() == (old out).unsent() + angle_text(from) + "  ".bytes + angle_text(to) + ['\n']
+
   out.add_chars(degrees(from, ' '), 8)
   out.add_chars(' ', 1)
   out.add_chars(degrees(to, '\n'), 8)
@@ -148,8 +172,16 @@ fn add_sensor_angles<E>(edit out: Page, sensors: SensorCount, send: fn([u8]) fai
 }
 
 inline fn add_sensor(edit out: Page, sensor: Size, angle: Angle) {
-  out.add_number(sensor, width: 6)
+  claim out.unsent()
+    == (old out).unsent()
+      + "  ".bytes
+      + four_digits(sensor)
+      + "  ".bytes
+      + angle_text(angle)
+      + ['\n']
+
   out.add_chars(spaces, 2)
+  out.add_chars(four_wide(sensor), 6)
   out.add_chars(degrees(angle, '\n'), 8)
 }
 
@@ -205,6 +237,15 @@ inline fn add_table_row(
   direction: Size,
   angle: Angle,
 ) {
+  claim out.unsent()
+    == (old out).unsent()
+      + reading_text(reading, sensors)
+      + "       ".bytes
+      + four_digits(direction)
+      + "  ".bytes
+      + angle_text(angle)
+      + ['\n']
+
   width = reading_width(sensors)
   out.add_line(width + 21, (edit line) => {
     digits = reading << (max_sensors - sensors)
@@ -214,6 +255,14 @@ inline fn add_table_row(
     line.store_le64(width, spaces)
     line.store_le64(width + 7, four_wide(direction))
     line.store_le64(width + 13, degrees(angle, '\n'))
+  })
+}
+
+// Sensor 0 is the rightmost digit.
+spec fn reading_text(reading: Reading, sensors: SensorCount) -> [u8] {
+  range_list(0, reading_width(sensors)).map(at => {
+    sensor = reading_width(sensors) - 1 - at
+    if sensor < sensors { spelling.bit_digit(reading, sensor) } else { u8(' ') }
   })
 }
 
