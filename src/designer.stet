@@ -20,6 +20,12 @@ pub fn design(sensors: SensorCount, directions: Int, budget: Size) -> Design {
       and result.steps <= budget
   }
 
+  // It keeps to the budget, and gives up just when the search has spent all of that.
+  claim search.take_step.calls.size <= budget
+  claim if fails NoDesign.gave_up(steps) { steps == budget }
+  claim (fails NoDesign.gave_up(_))
+    == any search.find_chain returned attempt { attempt.outcome is :out_of_budget }
+
   if counting_obstacle(sensors, directions) is some(obstacle) { fail NoDesign.impossible(obstacle) }
 
   attempt = search.find_chain(sensors, directions / sensors, budget)

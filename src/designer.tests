@@ -15,6 +15,19 @@ test "every request that counting allows gets a ring, in a few steps" {
   }
 }
 
+// slow/budgets.stet tries all of the smaller budgets.
+test "every request needs just the steps that its design reports" {
+  set_time_limit(120s)
+  sensors = SensorCount(each(1..=12))
+  for directions in 2 * sensors..=most_directions[sensors - 1] by 2 * sensors {
+    full = design(sensors, directions, 1 << 56)
+    expect design(sensors, directions, full.steps) == full
+    for short in [0, full.steps / 2, full.steps - 1] {
+      expect design(sensors, directions, short) fails NoDesign.gave_up(short)
+    }
+  }
+}
+
 test "the largest ring for each number of sensors works in the model" {
   sensors = SensorCount(each(1, 3, 4, 5, 6, 7, 8, 9, 10, 11, 12))
   expect model.is_good_ring(

@@ -27,6 +27,25 @@ Options is cli.Cli {
 }
 
 fn main() -> u8 {
+  // It searches once, for what was asked, and prints only a design for that.
+  claim designer.design.calls.size <= 1
+  claim before designer.design(sensors, directions, budget) {
+    last read_options returned asked
+      and sensors == asked.sensors
+      and directions == asked.directions
+      and budget == asked.budget
+  }
+
+  claim before report.write(design, _) {
+    last read_options returned asked
+      and design.ring.sensors == asked.sensors
+      and design.ring.cells.size == asked.directions
+  }
+
+  // Giving up is never mistaken for there being no ring, or for success.
+  claim (result == 1) == designer.design failed NoDesign.impossible(_)
+  claim (result == 3) == designer.design failed NoDesign.gave_up(_)
+
   options = read_options() catch e { return cli.report(e) }
   design = designer.design(options.sensors, options.directions, options.budget) catch e {
     return report_no_design(options, e)

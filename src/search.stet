@@ -12,7 +12,7 @@ pub fn Chain.readings(self) -> [Reading] { @slots[..@length] }
 
 pub type Outcome = found(Chain) | no_chain | out_of_budget
 
-// A step puts one necklace on the chain, whether or not it stays there.
+// `steps` is what was charged to the budget, which may be more than were taken.
 pub data Attempt { outcome: Outcome, steps: Size }
 
 pub fn find_chain(sensors: SensorCount, length: Size, budget: Size) -> Attempt {
@@ -20,13 +20,24 @@ pub fn find_chain(sensors: SensorCount, length: Size, budget: Size) -> Attempt {
   claim result.steps <= budget
   claim if result.outcome is :out_of_budget { result.steps == budget }
 
+  // Every step that's taken is charged, and the search can't run on without taking any.
+  claim take_step.calls.size <= budget
+  claim take_step.calls.size <= result.steps
+  claim terminates
+
   // A start tends to close a chain quickly or to flounder for millions of steps. So each gets a
   // short turn, and those that haven't been ruled out get twice as long in the next round.
   var unused = Pool.full(sensors), slots = [Reading(0); max_usable]
   var steps = 0, turn = first_turn_per_necklace * length
   loop {
+    invariant turn > 0 and steps <= budget
+    decreases budget - steps
+
+    spec steps_before = steps
     var is_settled = true
     for pattern in 0..1 << sensors {
+      invariant steps_before <= steps <= budget and (is_settled or steps_before < steps)
+
       start = Reading(pattern)
       if necklaces.rotations(start, sensors) != 0 { continue }
       if not unused.has(necklaces.containing(start, sensors)) { continue }
@@ -59,7 +70,9 @@ simd fn run_from(
   allowed: Size,
   edit chain: [Reading; max_usable],
 ) -> (Progress, Size) {
-  claim result.1 <= allowed
+  claim take_step.calls.size <= allowed
+  claim take_step.calls.size <= allowed - result.1
+  claim if result.0 is :out_of_steps { result.1 == 0 }
 
   sensors = goal.sensors
   home = necklaces.containing(goal.start, sensors)
@@ -67,7 +80,7 @@ simd fn run_from(
   var reading = goal.start, position: Size = 0
   var way_home = home, has_counted = false
   for steps_left in reverse 0..allowed {
-    chain[position] = reading
+    take_step(edit chain, position, reading)
     changes_left = goal.length - position
     if changes_left == 1 and goal.closing_twist(reading) is some(twist) {
       return (:closed(twist), steps_left)
@@ -116,6 +129,11 @@ simd fn run_from(
   }
 
   (:out_of_steps, 0)
+}
+
+// A step puts one necklace on the chain, whether or not it stays there.
+inline fn take_step(edit chain: [Reading; max_usable], position: Size, reading: Reading) {
+  chain[position] = reading
 }
 
 // The chain has to close onto one of `ends[..end_count]`, which are rotations of its start.
