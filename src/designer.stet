@@ -1,13 +1,11 @@
 // Turns a request into a checked ring, or the reason why there isn't one.
 import ./cells { CellCount, Cells }
-import ./necklaces
+import ./counting { Obstacle }
 import ./readings { SensorCount, max_sensors, rotate }
 import ./ring { Ring }
 import ./search { Chain }
 
 pub data Design { ring: Ring, steps: Size }
-
-pub type Obstacle = too_many(most: Size) | not_a_multiple(of: Size) | no_chain
 
 // A ring may exist even though the search gave up.
 pub type NoDesign = impossible(Obstacle) | gave_up(steps: Size)
@@ -26,12 +24,12 @@ pub fn design(sensors: SensorCount, directions: Int, budget: Size) -> Design {
   claim (fails NoDesign.gave_up(_))
     == any search.find_chain returned attempt { attempt.outcome is :out_of_budget }
 
-  if counting_obstacle(sensors, directions) is some(obstacle) { fail NoDesign.impossible(obstacle) }
+  if counting.obstacle(sensors, directions) is some(obstacle) { fail NoDesign.impossible(obstacle) }
 
   attempt = search.find_chain(sensors, directions / sensors, budget)
   chain = match attempt.outcome {
     :found(found) => found
-    :no_chain => fail NoDesign.impossible(:no_chain)
+    :no_chain => panic("the search missed a ring that counting allows")
     :out_of_budget => fail NoDesign.gave_up(attempt.steps)
   }
 
@@ -43,20 +41,7 @@ pub fn design(sensors: SensorCount, directions: Int, budget: Size) -> Design {
 // Returns the numbers of sensors that counting doesn't rule out for this many directions.
 pub fn suitable_sensor_counts(directions: Int) -> List<SensorCount> {
   counts = List.filled_by(max_sensors, at => SensorCount(at + 1))
-  counts.filter(sensors => counting_obstacle(sensors, directions) is none)
-}
-
-// Returns a reason that no ring can exist, if there's one that takes no search.
-fn counting_obstacle(sensors: SensorCount, directions: Int) -> Obstacle? {
-  most = sensors * necklaces.longest_chain(sensors)
-  if directions > most { return :too_many(most) }
-
-  // In a full turn, every sensor crosses both edges of every painted arc, and each step is exactly
-  // one such crossing.
-  steps_per_arc = 2 * sensors
-  if directions % steps_per_arc != 0 { return :not_a_multiple(steps_per_arc) }
-
-  none
+  counts.filter(sensors => counting.obstacle(sensors, directions) is none)
 }
 
 // The chain's readings become the first directions, and between them the sensors see every cell

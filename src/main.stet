@@ -4,7 +4,8 @@
 import cli
 import io
 import system { Env }
-import ./designer { NoDesign, Obstacle }
+import ./counting { Obstacle }
+import ./designer { NoDesign }
 import ./readings { SensorCount, max_sensors }
 import ./report
 
@@ -98,7 +99,6 @@ fn explain(sensors: SensorCount, obstacle: Obstacle) -> Text {
     :too_many(0) => "{given}, no number of directions works"
     :too_many(most) => "{given}, there can be at most {most} directions"
     :not_a_multiple(factor) => "{given}, the number of directions has to be a multiple of {factor}"
-    :no_chain => "{given}, the search ruled out every chain"
   }
 }
 

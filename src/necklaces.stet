@@ -6,7 +6,7 @@
 // The tables here depend only on the number of sensors, so they're made when the program is built.
 part necklaces_proofs
 
-import ./readings { Reading, SensorCount, max_sensors, reading_count, rotate }
+import ./readings { Reading, SensorCount, max_sensors, parity, reading_count, repeats, rotate }
 
 // A necklace is usable if its rotations all differ. One such as 0101 would give the same reading in
 // two directions. Twelve sensors have the most usable ones.
@@ -73,7 +73,7 @@ fn is_below_its_rotations(reading: Reading, sensors: SensorCount) -> Bool {
   true
 }
 
-const longest_chains = List.filled_by(max_sensors, at => count_longest_chain(at + 1))
+const longest_chains: TestedLengths = List.filled_by(max_sensors, at => count_longest_chain(at + 1))
 
 // Changing one bit turns an even number of ones into an odd number and back, so a closed chain has
 // as many necklaces of one kind as of the other.

@@ -62,3 +62,36 @@ fn list_readings_by_place() -> [[[Reading; max_sensors]; necklace_count]; max_se
 
   readings
 }
+
+// Of one parity or the other, there are only enough readings that don't repeat for half of the
+// directions that `longest_chain` allows.
+pub proof fn one_parity_is_scarce(sensors: SensorCount) {
+  claim is_long_enough(longest_chain(sensors), sensors)
+
+  has_long_enough(longest_chains, sensors)
+}
+
+proof fn has_long_enough(tested: TestedLengths, sensors: SensorCount) {
+  claim is_long_enough(tested[sensors - 1], sensors)
+}
+
+// The build counts the readings again, one by one and without the necklaces.
+type TestedLengths = List<Size>
+  where it.size == max_sensors
+    and every sensors in 1..=max_sensors { is_long_enough(it[sensors - 1], sensors) }
+
+pub fn is_long_enough(length: Size, sensors: SensorCount) -> Bool {
+  2 * min(unrepeated(sensors, 0).size, unrepeated(sensors, 1).size) <= sensors * length
+}
+
+// Lists the readings of one parity that don't repeat.
+pub fn unrepeated(sensors: SensorCount, wanted: Int) -> List<Reading> {
+  claim every pattern in 0..1 << sensors {
+    if parity(Reading(pattern)) == wanted and not repeats(Reading(pattern), sensors) {
+      result.has(Reading(pattern))
+    }
+  }
+
+  readings = List.filled_by(1 << sensors, pattern => Reading(pattern))
+  readings.filter(reading => parity(reading) == wanted and not repeats(reading, sensors))
+}

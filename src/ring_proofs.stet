@@ -54,7 +54,7 @@ proof fn sees_what_the_last_saw(
   prove cells.size / sensors == gap
 }
 
-proof fn is_rotation(before: Reading, after: Reading, sensors: SensorCount) {
+pub proof fn is_rotation(before: Reading, after: Reading, sensors: SensorCount) {
   require every sensor in 0..16 {
     if sensor < sensors {
       is_set(after, sensor) == is_set(before, if sensor == 0 { sensors - 1 } else { sensor - 1 })

@@ -1,0 +1,187 @@
+// Why counting rules a request out. Turning by the gap between two sensors rotates the reading,
+// which keeps its parity, while each step changes it. So the gap is even, and half of the readings
+// have each parity. None of them can be its own rotation, and there are only so many that aren't.
+part of counting
+
+proof fn limits_are_true(sensors: SensorCount) {
+  claim every count: Int {
+    if count > sensors * necklaces.longest_chain(sensors) or count % (2 * sensors) != 0 {
+      has_no_ring(sensors, count)
+    }
+  }
+
+  prove every paint: List<Bool> {
+    every readings: List<Reading> {
+      if is_working_ring(sensors, paint, readings) {
+        paint.size <= sensors * necklaces.longest_chain(sensors) and paint.size % (2 * sensors) == 0
+      }
+    }
+  } by {
+    keeps_limits(sensors, paint, readings)
+  }
+}
+
+proof fn keeps_limits(sensors: SensorCount, paint: [Bool], readings: [Reading]) {
+  require is_working_ring(sensors, paint, readings)
+  claim paint.size % (2 * sensors) == 0
+  claim paint.size <= sensors * necklaces.longest_chain(sensors)
+
+  spec gap = paint.size / sensors
+  prove every direction in 0..readings.size { gap_rotates(sensors, gap, readings, direction) } by {
+    turning_rotates(sensors, paint, readings, gap, direction)
+  }
+
+  gap_is_even(sensors, gap, readings)
+  half_have_parity(sensors, gap, readings, 0)
+  half_have_parity(sensors, gap, readings, 1)
+  necklaces.one_parity_is_scarce(sensors)
+}
+
+// Returns the direction that's this many steps on, which is at most a full circle.
+spec fn later(direction: Int, steps: Int, circle: Int) -> Int {
+  if direction + steps >= circle { direction + steps - circle } else { direction + steps }
+}
+
+spec fn gap_rotates(sensors: SensorCount, gap: Int, readings: [Reading], direction: Int) -> Bool {
+  0 <= direction < readings.size
+    and 0 < gap <= readings.size
+    and readings[direction] < 1 << sensors
+    and readings[later(direction, gap, readings.size)] == rotate(readings[direction], sensors)
+}
+
+// This is all that the counting needs to know of a ring.
+spec fn is_single_track(sensors: SensorCount, gap: Int, readings: [Reading]) -> Bool {
+  gap > 0
+    and readings.size == sensors * gap
+    and is_gray_code(readings)
+    and every direction in 0..readings.size { gap_rotates(sensors, gap, readings, direction) }
+}
+
+proof fn turning_rotates(
+  sensors: SensorCount,
+  paint: [Bool],
+  readings: [Reading],
+  gap: Int,
+  direction: Int,
+) {
+  require are_readings_of(sensors, paint, readings)
+  require paint.size == sensors * gap, 0 <= direction < paint.size
+  claim gap_rotates(sensors, gap, readings, direction)
+
+  prove 0 < gap <= paint.size
+
+  spec before = readings[direction]
+  spec after = readings[later(direction, gap, paint.size)]
+  prove every sensor in 0..sensors {
+    is_set(after, sensor) == is_set(before, if sensor == 0 { sensors - 1 } else { sensor - 1 })
+  } by {
+    sees_what_the_last_saw(sensors, paint, gap, direction, sensor)
+  }
+
+  ring.is_rotation(before, after, sensors)
+}
+
+proof fn sees_what_the_last_saw(
+  sensors: SensorCount,
+  paint: [Bool],
+  gap: Int,
+  direction: Int,
+  sensor: Int,
+) {
+  require paint.size == sensors * gap, 0 <= direction < paint.size, 0 <= sensor < sensors
+
+  spec last = if sensor == 0 { sensors - 1 } else { sensor - 1 }
+  claim is_over_paint(sensors, paint, later(direction, gap, paint.size), sensor)
+    == is_over_paint(sensors, paint, direction, last)
+
+  prove paint.size / sensors == gap
+}
+
+proof fn step_changes_parity(a: Reading, b: Reading) {
+  require (a ^ b).count_ones() == 1
+  claim parity(a) + parity(b) == 1 by bits
+}
+
+proof fn rotating_keeps_parity(reading: Reading, sensors: SensorCount) {
+  require reading < 1 << sensors
+  claim parity(rotate(reading, sensors)) == parity(reading) by bits
+}
+
+proof fn parity_alternates(readings: [Reading], direction: Int) {
+  require is_gray_code(readings), 0 <= direction < readings.size
+  claim parity(readings[direction]) == (parity(readings[0]) + direction) % 2
+
+  if direction > 0 {
+    parity_alternates(readings, direction - 1)
+    step_changes_parity(readings[direction - 1], readings[direction])
+  }
+}
+
+proof fn gap_is_even(sensors: SensorCount, gap: Int, readings: [Reading]) {
+  require is_single_track(sensors, gap, readings)
+  claim gap % 2 == 0, readings.size % 2 == 0, readings.size % (2 * sensors) == 0
+
+  prove gap_rotates(sensors, gap, readings, 0)
+
+  spec after = readings[later(0, gap, readings.size)]
+  parity_alternates(readings, gap - 1)
+  step_changes_parity(readings[gap - 1], after)
+  rotating_keeps_parity(readings[0], sensors)
+  prove gap % 2 == 0
+  prove readings.size == 2 * sensors * (gap / 2)
+}
+
+proof fn rotating_once_more(reading: Reading, times: Size, sensors: SensorCount) {
+  require reading < 1 << sensors, times < sensors
+  claim rotate_by(reading, times, sensors) < 1 << sensors
+    and rotate(rotate_by(reading, times, sensors), sensors)
+      == rotate_by(reading, times + 1, sensors) by bits
+}
+
+proof fn gaps_rotate(
+  sensors: SensorCount,
+  gap: Int,
+  readings: [Reading],
+  direction: Int,
+  gaps: Size,
+) {
+  require is_single_track(sensors, gap, readings), 0 <= direction < readings.size, gaps < sensors
+  claim 0 <= gaps * gap < readings.size, readings[direction] < 1 << sensors
+  claim readings[later(direction, gaps * gap, readings.size)]
+    == rotate_by(readings[direction], gaps, sensors)
+
+  prove gap_rotates(sensors, gap, readings, direction)
+
+  if gaps > 0 {
+    gaps_rotate(sensors, gap, readings, direction, gaps - 1)
+    prove gap_rotates(sensors, gap, readings, later(direction, (gaps - 1) * gap, readings.size))
+    rotating_once_more(readings[direction], gaps - 1, sensors)
+  }
+}
+
+proof fn never_repeats(sensors: SensorCount, gap: Int, readings: [Reading], direction: Int) {
+  require is_single_track(sensors, gap, readings), 0 <= direction < readings.size
+  claim readings[direction] < 1 << sensors, not repeats(readings[direction], sensors)
+
+  prove gap_rotates(sensors, gap, readings, direction)
+  prove every gaps in 1..sensors {
+    rotate_by(readings[direction], gaps, sensors) != readings[direction]
+  } by {
+    gaps_rotate(sensors, gap, readings, direction, gaps)
+  }
+}
+
+proof fn half_have_parity(sensors: SensorCount, gap: Int, readings: [Reading], wanted: Int) {
+  require is_single_track(sensors, gap, readings), 0 <= wanted <= 1
+  claim readings.size / 2 <= necklaces.unrepeated(sensors, wanted).size
+
+  spec first = if parity(readings[0]) == wanted { 0 } else { 1 }
+  spec half = range_list(0, readings.size / 2).map(pair => readings.get(2 * pair + first) else 0)
+  spec candidates = necklaces.unrepeated(sensors, wanted)
+  prove every pair in 0..half.size { candidates.has(half[pair]) } by {
+    parity_alternates(readings, 2 * pair + first)
+    never_repeats(sensors, gap, readings, 2 * pair + first)
+  }
+
+  pigeonhole(half, reading => reading, candidates)
+}
