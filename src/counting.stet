@@ -36,6 +36,14 @@ pub fn obstacle(sensors: SensorCount, directions: Int) -> Obstacle? {
   none
 }
 
+// `has_no_ring` would be true of everything if it asked too much of a ring. It doesn't, since every
+// ring that's printed meets it.
+pub proof fn checked_ring_counts(checked: Ring) {
+  claim not has_no_ring(checked.sensors, checked.cells.size)
+
+  checked_ring_works(checked, paint_of(checked), readings_of(checked))
+}
+
 // No way of painting this many cells works.
 pub spec fn has_no_ring(sensors: SensorCount, directions: Int) -> Bool {
   every paint: List<Bool> {

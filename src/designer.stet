@@ -18,6 +18,10 @@ pub fn design(sensors: SensorCount, directions: Int, budget: Size) -> Design {
       and result.steps <= budget
   }
 
+  // It only says that there's no ring if there's none, and it says so whatever the budget.
+  claim if fails NoDesign.impossible(_) { counting.has_no_ring(sensors, directions) }
+  claim (fails NoDesign.impossible(_)) == (counting.obstacle(sensors, directions) is not none)
+
   // It keeps to the budget, and gives up just when the search has spent all of that.
   claim search.take_step.calls.size <= budget
   claim if fails NoDesign.gave_up(steps) { steps == budget }
@@ -40,6 +44,10 @@ pub fn design(sensors: SensorCount, directions: Int, budget: Size) -> Design {
 
 // Returns the numbers of sensors that counting doesn't rule out for this many directions.
 pub fn suitable_sensor_counts(directions: Int) -> List<SensorCount> {
+  claim every sensors in 1..=max_sensors {
+    result.has(sensors) or counting.has_no_ring(sensors, directions)
+  }
+
   counts = List.filled_by(max_sensors, at => SensorCount(at + 1))
   counts.filter(sensors => counting.obstacle(sensors, directions) is none)
 }

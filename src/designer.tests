@@ -49,6 +49,15 @@ test "a small request is refused only if no way of painting the ring works" {
   }
 }
 
+test "every request that README.md's table leaves out is refused, with no budget" {
+  sensors = SensorCount(each(1..=12))
+  for directions in 1..=4200 {
+    if directions > most_directions[sensors - 1] or directions % (2 * sensors) != 0 {
+      expect design(sensors, directions, 0) fails NoDesign.impossible(_)
+    }
+  }
+}
+
 expect design(9, 100, budget) fails NoDesign.impossible(:not_a_multiple(18))
 expect design(9, 45, budget) fails NoDesign.impossible(:not_a_multiple(18))
 expect design(12, 3984, budget) fails NoDesign.impossible(:too_many(3960))

@@ -43,6 +43,11 @@ fn main() -> u8 {
       and design.ring.cells.size == asked.directions
   }
 
+  // It only exits with 1 if there's no ring.
+  claim if result == 1 {
+    any read_options returned asked { counting.has_no_ring(asked.sensors, asked.directions) }
+  }
+
   // Giving up is never mistaken for there being no ring, or for success.
   claim (result == 1) == designer.design failed NoDesign.impossible(_)
   claim (result == 3) == designer.design failed NoDesign.gave_up(_)
