@@ -32,8 +32,14 @@ proof fn keeps_limits(sensors: SensorCount, paint: [Bool], readings: [Reading]) 
   }
 
   gap_is_even(sensors, gap, readings)
+
+  // Half of the readings are even,
   half_have_parity(sensors, gap, readings, 0)
+
+  // and half are odd,
   half_have_parity(sensors, gap, readings, 1)
+
+  // so the scarcer kind sets the limit.
   necklaces.one_parity_is_scarce(sensors)
 }
 
@@ -74,27 +80,9 @@ proof fn turning_rotates(
   spec after = readings[later(direction, gap, paint.size)]
   prove every sensor in 0..sensors {
     is_set(after, sensor) == is_set(before, if sensor == 0 { sensors - 1 } else { sensor - 1 })
-  } by {
-    sees_what_the_last_saw(sensors, paint, gap, direction, sensor)
   }
 
   ring.is_rotation(before, after, sensors)
-}
-
-proof fn sees_what_the_last_saw(
-  sensors: SensorCount,
-  paint: [Bool],
-  gap: Int,
-  direction: Int,
-  sensor: Int,
-) {
-  require paint.size == sensors * gap, 0 <= direction < paint.size, 0 <= sensor < sensors
-
-  spec last = if sensor == 0 { sensors - 1 } else { sensor - 1 }
-  claim is_over_paint(sensors, paint, later(direction, gap, paint.size), sensor)
-    == is_over_paint(sensors, paint, direction, last)
-
-  prove paint.size / sensors == gap
 }
 
 proof fn step_changes_parity(a: Reading, b: Reading) {
@@ -121,14 +109,11 @@ proof fn gap_is_even(sensors: SensorCount, gap: Int, readings: [Reading]) {
   require is_single_track(sensors, gap, readings)
   claim gap % 2 == 0, readings.size % 2 == 0, readings.size % (2 * sensors) == 0
 
-  prove gap_rotates(sensors, gap, readings, 0)
-
   spec after = readings[later(0, gap, readings.size)]
   parity_alternates(readings, gap - 1)
   step_changes_parity(readings[gap - 1], after)
   rotating_keeps_parity(readings[0], sensors)
   prove gap % 2 == 0
-  prove readings.size == 2 * sensors * (gap / 2)
 }
 
 proof fn rotating_once_more(reading: Reading, times: Size, sensors: SensorCount) {
@@ -150,11 +135,8 @@ proof fn gaps_rotate(
   claim readings[later(direction, gaps * gap, readings.size)]
     == rotate_by(readings[direction], gaps, sensors)
 
-  prove gap_rotates(sensors, gap, readings, direction)
-
   if gaps > 0 {
     gaps_rotate(sensors, gap, readings, direction, gaps - 1)
-    prove gap_rotates(sensors, gap, readings, later(direction, (gaps - 1) * gap, readings.size))
     rotating_once_more(readings[direction], gaps - 1, sensors)
   }
 }
@@ -163,7 +145,6 @@ proof fn never_repeats(sensors: SensorCount, gap: Int, readings: [Reading], dire
   require is_single_track(sensors, gap, readings), 0 <= direction < readings.size
   claim readings[direction] < 1 << sensors, not repeats(readings[direction], sensors)
 
-  prove gap_rotates(sensors, gap, readings, direction)
   prove every gaps in 1..sensors {
     rotate_by(readings[direction], gaps, sensors) != readings[direction]
   } by {
@@ -210,5 +191,4 @@ proof fn checked_ring_works(checked: Ring, paint: [Bool], readings: [Reading]) {
   }
 
   prove are_readings_of(checked.sensors, paint, readings)
-  prove readings.all_distinct(reading => reading)
 }

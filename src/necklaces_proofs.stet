@@ -21,6 +21,8 @@ pub proof fn places_differ(a: Reading, b: Reading, sensors: SensorCount) {
   claim a == b
 
   has_right_place(places, a, sensors)
+
+  // Both readings are the one that's listed for this place.
   has_right_place(places, b, sensors)
 }
 
@@ -67,12 +69,6 @@ fn list_readings_by_place() -> [[[Reading; max_sensors]; necklace_count]; max_se
 // directions that `longest_chain` allows.
 pub proof fn one_parity_is_scarce(sensors: SensorCount) {
   claim is_long_enough(longest_chain(sensors), sensors)
-
-  has_long_enough(longest_chains, sensors)
-}
-
-proof fn has_long_enough(tested: TestedLengths, sensors: SensorCount) {
-  claim is_long_enough(tested[sensors - 1], sensors)
 }
 
 // The build counts the readings again, one by one and without the necklaces.

@@ -22,7 +22,7 @@ proof fn arc_is_right(arc: arcs.Arc, cells: Cells, from: Int, to: Int) {
     if arcs.covers(arc, cell) { encloses(from, to, cell, cells.size) }
   }
 
-  prove arcs.covers(arc, arc.first) and cells.is_painted(arc.first)
+  // Rounding moves no edge past a point that's inside a cell.
   prove every cell in 0..cells.size {
     every at in 0..angles.full_turn {
       if is_in_cell(at, cell, cells.size) { is_between(from, at, to) == arcs.covers(arc, cell) }
@@ -71,7 +71,5 @@ proof fn sensor_is_over_color(ring: Ring, sensor: Int, angle: Int, direction: In
   claim has_color(ring.cells, (angle - wind).floor_mod(angles.full_turn), color)
 
   spec steps = ring.cells.size
-  spec cell = (sensor * (steps / ring.sensors) - direction).floor_mod(steps)
   angles.sensor_is_over_cell(sensor, ring.sensors, angle, direction, steps, wind)
-  prove ring.cells.is_painted(cell) == color
 }

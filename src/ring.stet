@@ -135,7 +135,6 @@ pub proof fn is_partly_bare(ring: Ring) {
 
   spec before = read(ring.sensors, ring.cells, 0)
   spec after = read(ring.sensors, ring.cells, 1 % ring.cells.size)
-  prove step_changes_one_sensor(ring.sensors, ring.cells, 0)
   some_sensor_differs(before, after)
 }
 
