@@ -33,6 +33,7 @@ pub fn design(sensors: SensorCount, directions: Int, budget: Size) -> Design {
   attempt = search.find_chain(sensors, directions / sensors, budget)
   chain = match attempt.outcome {
     :found(found) => found
+    // Every request that counting allows has a ring, so this would be a bug and not an answer.
     :no_chain => panic("the search missed a ring that counting allows")
     :out_of_budget => fail NoDesign.gave_up(attempt.steps)
   }

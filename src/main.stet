@@ -52,6 +52,9 @@ fn main() -> u8 {
   claim (result == 1) == designer.design failed NoDesign.impossible(_)
   claim (result == 3) == designer.design failed NoDesign.gave_up(_)
 
+  // A request only succeeds once its whole report has been written.
+  claim if result == 0 { read_options failed _ or report.write returned _ }
+
   options = read_options() catch e { return cli.report(e) }
   design = designer.design(options.sensors, options.directions, options.budget) catch e {
     return report_no_design(options, e)

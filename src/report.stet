@@ -37,6 +37,9 @@ pub fn write<E>(design: Design, send: fn([u8]) fails E) {
       and every direction in 0..design.ring.cells.size { is_in_table(direction) }
   }
 
+  // The end of the text isn't left in the buffer.
+  claim if succeeds { Page.finish returned _ }
+
   var out = Page()
   add_summary(edit out, design)
   add_drawing(edit out, design.ring.cells, send)
