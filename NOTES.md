@@ -3,7 +3,8 @@
 ## Open questions
 - The spec spaces the sensors evenly, which is read as evenly around the whole circle. That rules
   out some codes that bunch their sensors, such as 4 directions from 2 sensors a quarter turn apart,
-  or 240 directions from 8 sensors. Should those be offered too?
+  or 240 directions from 8 sensors. Should those be offered too? Rule 6 is only about rings that are
+  spaced this way.
 - The spec has the search give up on requests that have no answer. Where counting alone shows that
   there's none, the tool says so at once and spends no budget, since "there is none" tells the user
   more than "I gave up".
