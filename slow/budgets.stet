@@ -1,6 +1,6 @@
 // Tries every request that has a ring, with every budget up to what it needs. A smaller budget cuts
 // a turn short, which changes when the search counts steps in place of taking them. That mustn't
-// change the answer. It takes over a minute:
+// change the answer. It can take over a minute:
 //
 //     stet build slow/budgets.stet -o tmp/budgets && tmp/budgets
 import ../src/necklaces
