@@ -1,4 +1,5 @@
 // These tests run the real main on a simulated machine.
+import system { FakeEnv, FakeLog }
 import server/scenarios { CommandResult, run_command }
 
 fn with_tool(scene: fn()) { scenarios.run(main, autostart: false, scene) }
@@ -79,4 +80,40 @@ test "two words mean the same as they do to the general parser" with scenarios {
     expect run_command("{sensors} {directions}")
       == run_command("{sensors} {directions} --budget 10000000")
   })
+}
+
+// Fails one write, once it has taken `room` bytes, and works again after that. A named pipe does
+// this when its reader is replaced.
+shared type FlakyOutput { room: Size?, reason: system.FsError, out: List<u8> = [] }
+
+FlakyOutput is Stdout {
+  fn write(edit self, data: [u8]) { @out.extend(data) }
+
+  fn flush(self) -> Stdout.flush { :done }
+
+  fn write_unbuffered(edit self, data: [u8], _more_ms: Int) -> Stdout.write_unbuffered {
+    if @room is some(room) and @out.size + data.size > room {
+      @out.extend(data[..room - @out.size])
+      @room = none
+      return :failed(@reason)
+    }
+
+    @out.extend(data)
+    :done
+  }
+}
+
+fn report_for(sensors: SensorCount, directions: Int) -> List<u8> {
+  var text = List<u8>()
+  report.write(designer.design(sensors, directions, 20_000), piece => text.extend(piece))
+  text
+}
+
+test "a pipe's next reader gets nothing twice"
+    with Env = FakeEnv { arguments: ["9", "360"] },
+      Log = FakeLog.new(),
+      Stdout = FlakyOutput { room: 4096, reason: :closed } {
+  exit_code = main()
+  expect Stdout.out.size == 4096 and Stdout.out == report_for(9, 360)[..4096]
+  expect exit_code == 141
 }
