@@ -55,6 +55,9 @@ fn main() -> u8 {
   // A request only succeeds once its whole report has been written.
   claim if result == 0 { read_options failed _ or report.write returned _ }
 
+  // Apart from the help, only `print` writes to standard output.
+  claim never uses Stdout except [print, read_options, cli.report]
+
   options = read_options() catch e { return cli.report(e) }
   design = designer.design(options.sensors, options.directions, options.budget) catch e {
     return report_no_design(options, e)
@@ -83,6 +86,11 @@ fn two_numbers(words: [Setting]) -> Options? {
 // The report has its own buffer, so this writes directly. If the reader has gone, as after
 // `| head`, a buffered write then ends the program quietly, as other tools do.
 fn print(piece: [u8]) {
+  // A write that fails may have been partly done, so it's neither tried again nor passed over.
+  claim never uses Stdout except [io.write_stdout]
+  claim io.write_stdout.calls.size == 1
+  claim if succeeds { io.printed() == piece }
+
   io.write_stdout(piece) catch io.Error { reason: :closed, .. } {
     io.with_stdout(add => add(piece))
   }

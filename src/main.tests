@@ -117,3 +117,18 @@ test "a pipe's next reader gets nothing twice"
   expect Stdout.out.size == 4096 and Stdout.out == report_for(9, 360)[..4096]
   expect exit_code == 141
 }
+
+test "wherever a write fails, the output stops there and the exit code says so"
+    with Env = FakeEnv { arguments: ["9", "504"] },
+      Log = FakeLog.new(),
+      Stdout = FlakyOutput { room: none, reason: :other } {
+  // The report is written in pieces of 8,192 bytes.
+  whole = report_for(9, 504)
+  room = each(0, 1, 8191, 8192, 8193, 16_384, whole.size - 1)
+  reason: system.FsError = each(:closed, :full, :too_large, :busy, :other)
+  Stdout.room = room
+  Stdout.reason = reason
+  exit_code = main()
+  expect Stdout.out.size == room and Stdout.out == whole[..room]
+  expect (exit_code, Log.lines.size) == if reason is :closed { (141, 0) } else { (4, 1) }
+}

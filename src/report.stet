@@ -40,6 +40,9 @@ pub fn write<E>(design: Design, send: fn([u8]) fails E) {
   // The end of the text isn't left in the buffer.
   claim if succeeds { Page.finish returned _ }
 
+  // It stops at the first piece that can't be sent.
+  claim before page.send_piece(_, _) { page.send_piece never failed }
+
   var out = Page()
   add_summary(edit out, design)
   add_drawing(edit out, design.ring.cells, send)
