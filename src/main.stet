@@ -13,6 +13,7 @@ import ./report
 const exit_impossible: u8 = 1
 const exit_gave_up: u8 = 3
 const exit_output_lost: u8 = 4
+const exit_reader_gone: u8 = 141  // A shell gives this for any tool that a closed pipe ends.
 
 // Designs a weathervane's painted ring, so that only one sensor changes at each step.
 data Options {
@@ -64,6 +65,8 @@ fn main() -> u8 {
   }
 
   report.write(design, print) catch e {
+    // It's no error to stop reading, as `| head` does, so that needs no message.
+    if e.reason is :closed { return exit_reader_gone }
     return report_error(exit_output_lost, "the output is incomplete: {e}")
   }
 
@@ -83,17 +86,14 @@ fn two_numbers(words: [Setting]) -> Options? {
   }
 }
 
-// The report has its own buffer, so this writes directly. If the reader has gone, as after
-// `| head`, a buffered write then ends the program quietly, as other tools do.
+// The report has its own buffer, so this writes directly.
 fn print(piece: [u8]) {
   // A write that fails may have been partly done, so it's neither tried again nor passed over.
   claim never uses Stdout except [io.write_stdout]
   claim io.write_stdout.calls.size == 1
   claim if succeeds { io.printed() == piece }
 
-  io.write_stdout(piece) catch io.Error { reason: :closed, .. } {
-    io.with_stdout(add => add(piece))
-  }
+  io.write_stdout(piece)
 }
 
 fn report_no_design(options: Options, reason: NoDesign) -> u8 {
