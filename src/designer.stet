@@ -21,9 +21,11 @@ pub fn design(sensors: SensorCount, directions: Int, budget: Size) -> Design {
   // It only says that there's no ring if there's none, and it says so whatever the budget.
   claim if fails NoDesign.impossible(_) { counting.has_no_ring(sensors, directions) }
   claim (fails NoDesign.impossible(_)) == (counting.obstacle(sensors, directions) is not none)
+  claim if fails NoDesign.impossible(reason) { counting.obstacle(sensors, directions) == reason }
 
   // It keeps to the budget, and gives up just when the search has spent all of that.
   claim search.take_step.calls.size <= budget
+  claim if succeeds { search.take_step.calls.size <= result.steps }
   claim if fails NoDesign.gave_up(steps) { steps == budget }
   claim (fails NoDesign.gave_up(_))
     == any search.find_chain returned attempt { attempt.outcome is :out_of_budget }
