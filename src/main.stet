@@ -56,8 +56,10 @@ fn main() -> u8 {
   // A request only succeeds once its whole report has been written.
   claim if result == 0 { read_options failed _ or report.write returned _ }
 
-  // Apart from the help, only `print` writes to standard output.
+  // Apart from the help, only `print` writes to standard output, and never after the one report.
   claim never uses Stdout except [print, read_options, cli.report]
+  claim before print(_) { not report.write failed _ and not report.write returned _ }
+  claim report.write.calls.size <= 1
 
   options = read_options() catch e { return cli.report(e) }
   design = designer.design(options.sensors, options.directions, options.budget) catch e {
