@@ -1,15 +1,5 @@
 # Notes
 
-## Open questions
-- The spec spaces the sensors evenly, which is read as evenly around the whole circle. That rules
-  out some codes that bunch their sensors, such as 4 directions from 2 sensors a quarter turn apart,
-  60 from 6 sensors 30 degrees apart, or 240 from 8 sensors 22.5 degrees apart. For those the tool
-  says "no such ring exists", and it has no design at all for north, east, south and west. Should
-  they be offered too? Rule 6 is only about sensors that go around the whole circle.
-- The spec has the search give up on requests that have no answer. Where counting alone shows that
-  there's none, the tool says so at once and spends no budget, since "there is none" tells the user
-  more than "I gave up".
-
 ## Rules that must always hold
 1. Turning the ring one step changes exactly one sensor, including the step that completes the
    circle. So at a boundary I read one of the two directions beside it, and never a wild one.
@@ -20,3 +10,20 @@
 5. The search never takes more steps than its budget, and says when it gives up.
 6. I'm only told that no ring exists when none does.
 7. If the tool reports success, it has written the whole design, and no part of it twice.
+8. No stripe of a printed ring is narrower than I asked, or than its third line says. A stripe is a
+   painted arc or a gap between arcs, including one that crosses 0.
+9. I'm only told that no ring is that wide, or that none is wider, when that's true.
+10. Rings with wide stripes keep all of these rules, and one budget covers the whole run.
+
+## Other rules
+- Sensors are spaced evenly around the whole circle. Bunched ones aren't wanted, so rules 6 and 9
+  leave them out.
+- A request that counting rules out is refused at once, whatever the budget. That refusal comes
+  before any about stripes, and a wrong command line comes before both.
+- If the ring that I'd get without `--stripe` is wide enough, I get that ring and its count of steps.
+- With `--stripe widest`, a larger budget never gives a narrower ring.
+- Within the default budget, and in a few seconds, both a number and `widest` reach 7 cells for
+  `9 360`, 8 for `10 360`, 9 for `12 360` and 5 for `12 3600`. With up to 6 sensors, that budget
+  settles every request.
+- Widths and lengths are plain digits, with a digit on each side of any point. So `+5`, `.5mm`,
+  `4.500mm` and `--diameter 100mm` are wrong command lines.
