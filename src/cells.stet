@@ -15,6 +15,11 @@ pub inline fn Cells.is_painted(self, cell: Size) -> Bool {
   (@words[cell / 64] >> (cell % 64)) & 1 == 1
 }
 
+// Whether each cell is painted.
+pub spec fn Cells.colors(self) -> List<Bool> {
+  range_list(0, @size).map(cell => 0 <= cell < @size and @is_painted(cell))
+}
+
 pub inline fn Cells.paint(edit self, cell: Size) {
   require cell < @size
 

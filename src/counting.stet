@@ -41,7 +41,7 @@ pub fn obstacle(sensors: SensorCount, directions: Int) -> Obstacle? {
 pub proof fn checked_ring_counts(checked: Ring) {
   claim not has_no_ring(checked.sensors, checked.cells.size)
 
-  checked_ring_works(checked, paint_of(checked), readings_of(checked))
+  checked_ring_works(checked, checked.cells.colors(), readings_of(checked))
 }
 
 // No way of painting this many cells works.

@@ -167,11 +167,6 @@ proof fn half_have_parity(sensors: SensorCount, gap: Int, readings: [Reading], w
   pigeonhole(half, reading => reading, candidates)
 }
 
-spec fn paint_of(checked: Ring) -> List<Bool> {
-  range_list(0, checked.cells.size)
-    .map(cell => 0 <= cell < checked.cells.size and checked.cells.is_painted(cell))
-}
-
 spec fn readings_of(checked: Ring) -> List<Reading> {
   range_list(0, checked.cells.size).map(direction => {
     if 0 <= direction < checked.cells.size {
@@ -183,7 +178,7 @@ spec fn readings_of(checked: Ring) -> List<Reading> {
 }
 
 proof fn checked_ring_works(checked: Ring, paint: [Bool], readings: [Reading]) {
-  require paint == paint_of(checked), readings == readings_of(checked)
+  require paint == checked.cells.colors(), readings == readings_of(checked)
   claim paint.size == checked.cells.size, is_working_ring(checked.sensors, paint, readings)
 
   prove every direction in 0..readings.size {

@@ -32,3 +32,21 @@ pub fn is_good_ring(sensors: Size, cells: [Bool]) -> Bool {
   positions = List.filled_by(sensors, sensor => sensor * cells.size / sensors)
   cells.size % sensors == 0 and is_gray_code(readings_of(cells, positions))
 }
+
+// From each cell, walks both ways around the ring for as long as the color stays the same.
+pub fn narrowest_stripe(cells: [Bool]) -> Size {
+  widths = List.filled_by(cells.size, cell => {
+    var width = 1
+    for way in [1, -1] {
+      var at = cell + way
+      while width < cells.size and cells[at.floor_mod(cells.size)] == cells[cell] {
+        width += 1
+        at += way
+      }
+    }
+
+    width
+  })
+
+  widths.min() else panic("the ring has a cell")
+}
