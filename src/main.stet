@@ -1,4 +1,4 @@
-// weathervane SENSORS DIRECTIONS [--budget STEPS]
+// weathervane SENSORS DIRECTIONS [--budget STEPS] [--diameter MM]
 //
 // Designs one painted ring and its sensor positions, so that only one sensor changes at each step.
 import cli
@@ -6,8 +6,9 @@ import io
 import system { Env }
 import ./counting { Obstacle }
 import ./designer { NoDesign }
+import ./lengths { Length }
 import ./readings { SensorCount, max_sensors }
-import ./report
+import ./report { StripeLine }
 
 // A wrong command line exits with 2.
 const exit_impossible: u8 = 1
@@ -20,12 +21,20 @@ data Options {
   sensors: SensorCount,        // how many sensors to space evenly around the ring
   directions: DirectionCount,  // how many directions to tell apart
   budget: Size = 10_000_000,   // give up after this many search steps
+  diameter: Length? = none,    // of the circle that the sensors read, in millimeters
 }
 
 type DirectionCount = Int where it >= 1
 
 Options is cli.Cli {
-  sensors as "SENSORS", directions as "DIRECTIONS", budget as "--budget STEPS"
+  sensors as "SENSORS",
+  directions as "DIRECTIONS",
+  budget as "--budget STEPS",
+  diameter as "--diameter MM"
+}
+
+fn Options.stripe_line(self) -> StripeLine {
+  if @diameter is none { :left_out } else { :shown(@diameter) }
 }
 
 fn main() -> u8 {
@@ -66,7 +75,7 @@ fn main() -> u8 {
     return report_no_design(options, e)
   }
 
-  report.write(design, print) catch e {
+  report.write(design, print, options.stripe_line()) catch e {
     // It's no error to stop reading, as `| head` does, so that needs no message.
     if e.reason is :closed { return exit_reader_gone }
     return report_error(exit_output_lost, "the output is incomplete: {e}")

@@ -43,6 +43,75 @@ test "prints a whole design" with scenarios {
   })
 }
 
+const compass = """
+  8 sensors, 16 directions, 22.500 degrees apart
+  Found in 2 search steps. All angles run clockwise, as seen from above.
+  Narrowest stripe: 3 cells, 67.500 degrees, 58.90 mm.
+
+  RING
+  It turns with the vane. Cell 0 is centered under the pointer, and # is paint.
+  cell  degrees
+     0    0.000  ##.............#
+
+  ARCS TO PAINT
+  Paint clockwise between these angles from the pointer. An arc may cross 0.
+     from       to
+  326.250   33.750
+
+  SENSORS
+  Fix them to the mast, at these angles from north. A sensor reads 1 over paint.
+  sensor  degrees
+       0    0.000
+       1   45.000
+       2   90.000
+       3  135.000
+       4  180.000
+       5  225.000
+       6  270.000
+       7  315.000
+
+  DECODING TABLE
+  Sensor 0 is the rightmost digit. A reading that isn't listed means a fault.
+   reading  direction  degrees
+  00000001          0    0.000
+  00000010          2   45.000
+  00000011          1   22.500
+  00000100          4   90.000
+  00000110          3   67.500
+  00001000          6  135.000
+  00001100          5  112.500
+  00010000          8  180.000
+  00011000          7  157.500
+  00100000         10  225.000
+  00110000          9  202.500
+  01000000         12  270.000
+  01100000         11  247.500
+  10000000         14  315.000
+  10000001         15  337.500
+  11000000         13  292.500
+
+  """
+
+test "a diameter adds a line about the narrowest stripe" with scenarios {
+  with_tool(() => {
+    expect run_command("8 16 --diameter 100") == CommandResult { stdout: compass }
+  })
+}
+
+table Summary | arguments: Str         | third_line: Str {
+  one_cell    | "1 2 --diameter 10000" | "1 cell, 180.000 degrees, 15707.96 mm."
+  too_fine    | "9 360 --diameter 100" | "2 cells, 2.000 degrees, 1.74 mm."
+  tiny        | "7 14 --diameter 0.01" | "3 cells, 77.143 degrees, 0.00 mm."
+}
+
+test "rounds the degrees to the nearest, and the millimeters down" with scenarios {
+  summary = each(Summary.all)
+  with_tool(() => {
+    expect run_command(summary.arguments).stdout.lines()[2]
+      == "Narrowest stripe: {summary.third_line}"
+  })
+}
+
 table Refusal | arguments: Str | message: Str {
   uneven      | "9 16"         | "with 9 evenly spaced sensors, the number of directions has to be a multiple of 18. Numbers of sensors that give 16: 8."
   too_many    | "6 360"        | "with 6 evenly spaced sensors, there can be at most 48 directions. Numbers of sensors that give 360: 9, 10, 12."
@@ -70,6 +139,14 @@ test "refuses a wrong command line" with scenarios {
   with_tool(() => {
     refused = run_command(arguments)
     expect refused.exit_code == 2 and refused.stdout == ""
+  })
+}
+
+test "names a diameter that's wrong" with scenarios {
+  diameter = each("0", "-5", "10000.01", "1.234", "100mm", "wide", "")
+  with_tool(() => {
+    refused = run_command("3 6 --diameter {diameter}")
+    expect refused.exit_code == 2 and refused.stdout == "" and refused.stderr.contains("--diameter")
   })
 }
 

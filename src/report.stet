@@ -4,19 +4,24 @@ part report_proofs
 import masks
 import ./angles { Angle, is_between, is_in_cell, is_within_step }
 import ./arcs
-import ./cells { Cells }
+import ./cells { CellCount, Cells }
 import ./designer { Design }
+import ./lengths { Length }
 import ./page { Page }
 import ./readings { Reading, SensorCount, max_sensors }
 import ./ring { Ring, is_partly_bare, is_set, read }
 import ./spelling {
   angle_text, decimals, degrees, four_digits, four_wide, six_cells, six_digits, spaces,
 }
+import ./stripes
 
 const cells_per_row = 60
 
+// What the summary says of the narrowest stripe.
+pub type StripeLine = left_out | shown(diameter: Length?)
+
 // Passes the text to `send`, a piece at a time.
-pub fn write<E>(design: Design, send: fn([u8]) fails E) {
+pub fn write<E>(design: Design, send: fn([u8]) fails E, stripe_line: StripeLine = :left_out) {
   // Paint the listed arcs, and mount a sensor at its listed angle. It then reads what a row of the
   // table says, in any wind that's of that row's direction and not on a boundary.
   claim before add_table_row(_, _, reading, direction) {
@@ -44,7 +49,7 @@ pub fn write<E>(design: Design, send: fn([u8]) fails E) {
   claim before page.send_piece(_, _) { page.send_piece never failed }
 
   var out = Page()
-  add_summary(edit out, design)
+  add_summary(edit out, design, stripe_line)
   add_drawing(edit out, design.ring.cells, send)
   proof is_partly_bare(design.ring)
   add_arcs_to_paint(edit out, design.ring.cells, send)
@@ -66,17 +71,40 @@ spec fn is_in_table(direction: Int) -> Bool {
   any add_table_row(direction: listed) returned _ { listed == direction }
 }
 
-fn add_summary(edit out: Page, design: Design) {
+fn add_summary(edit out: Page, design: Design, stripe_line: StripeLine) {
+  // No stripe is narrower than the summary says.
+  claim before add_narrowest_stripe(_, width, directions) {
+    stripes.are_at_least(design.ring.cells.colors(), width) and directions == design.ring.cells.size
+  }
+
   out.add_number(design.ring.sensors)
   out.add(if design.ring.sensors == 1 { " sensor, " } else { " sensors, " })
   out.add_number(design.ring.cells.size)
   out.add(" directions, ")
-  step = angles.of_fraction(1, design.ring.cells.size)
-  out.add_number(step / 1000)
-  out.add_chars(decimals(step), 4)
+  add_angle(edit out, angles.of_fraction(1, design.ring.cells.size))
   out.add(" degrees apart\nFound in ")
   out.add_number(design.steps)
   out.add(" search steps. All angles run clockwise, as seen from above.\n")
+  if stripe_line is :shown(diameter) {
+    width = stripes.narrowest(design.ring.cells)
+    add_narrowest_stripe(edit out, width, design.ring.cells.size, diameter)
+  }
+}
+
+fn add_narrowest_stripe(edit out: Page, width: Size, directions: CellCount, diameter: Length?) {
+  out.add("Narrowest stripe: {width.with_noun("cell", "cells")}, ")
+  add_angle(edit out, angles.of_fraction(width, directions))
+  out.add(" degrees")
+  if diameter is some(given) {
+    out.add(", {lengths.spell(lengths.of_cells(width, directions, given))} mm")
+  }
+
+  out.add(".\n")
+}
+
+inline fn add_angle(edit out: Page, angle: Angle) {
+  out.add_number(angle / 1000)
+  out.add_chars(decimals(angle), 4)
 }
 
 fn add_drawing<E>(edit out: Page, cells: Cells, send: fn([u8]) fails E) {

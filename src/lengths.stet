@@ -1,0 +1,47 @@
+// Lengths in millimeters, along the circle that the sensors read. They're counted in hundredths.
+import ./cells { CellCount }
+
+// A length that the user gives.
+pub data Length { hundredths: Int } where 0 < hundredths <= 1_000_000
+
+pub const length_rule = "above 0 and at most 10000, with up to two decimals"
+
+pub Length is Shown {
+  fn text(self) -> Text { spell(@hundredths) }
+}
+
+pub Length is FromText {
+  misfit = "has to be a number of millimeters, {length_rule}"
+
+  fn read(text: Str) -> Length? { Length.parse(text) }
+}
+
+pub fn Length.parse(text: Str) -> Length? {
+  (whole, fraction) = text.cut('.')
+  decimals = fraction else "0"
+  if whole.is_empty() or not (1 <= decimals.size <= 2) { return none }
+
+  hundredths = try "{whole}{decimals.pad_end(2, '0')}".parse_digits(10)
+  if 0 < hundredths <= 1_000_000 { Length { hundredths: Int(hundredths) } } else { none }
+}
+
+pub fn spell(hundredths: Size) -> Text { "{hundredths / 100}.{(hundredths % 100).zero_pad(2)}" }
+
+// Pi is cut off after 24 decimals, so a length is never overstated. Nor is it understated, as no
+// fraction that a ring's sizes can make comes this close to pi.
+const pi_units: i128 = 3_141_592_653_589_793_238_462_643
+const units_in_one: i128 = 1_000_000_000_000_000_000_000_000
+
+// Returns the length of this many cells, rounded down.
+pub fn of_cells(count: CellCount, directions: CellCount, diameter: Length) -> Size {
+  require count <= directions, directions > 0
+  claim reaches(count, directions, diameter, result)
+  claim not reaches(count, directions, diameter, result + 1)
+
+  Size(pi_units * diameter.hundredths * count / (units_in_one * directions))
+}
+
+// This many cells are at least this long.
+pub spec fn reaches(count: Int, directions: Int, diameter: Length, hundredths: Int) -> Bool {
+  pi_units * diameter.hundredths * count >= units_in_one * directions * hundredths
+}

@@ -1,0 +1,25 @@
+fn mm(text: Str) -> Length { Length.parse(text) else panic("it's a length") }
+
+expect mm("100").hundredths == 10_000
+  and mm("4.5").hundredths == 450
+  and mm("04.05").hundredths == 405
+
+expect mm("0.01").hundredths == 1 and mm("10000.00").hundredths == 1_000_000
+
+test "refuses anything but a length in range, with up to two decimals" {
+  out_of_range = ["0", "0.00", "10000.01", "99999999999999999999"]
+  misspelled = [
+    "", ".", ".5", "5.", "4.500", "1.2.3", "1..", "-1", "+1", "1.-5", "1e2", "1,5", " 1", "1mm",
+  ]
+  for text in out_of_range[..] + misspelled { expect Length.parse(text) is none }
+}
+
+test "reads back what it spells" (length: Length) { expect mm(spell(length.hundredths)) == length }
+
+// These are 1.745..., 58.904... and 157.079...
+expect of_cells(2, 360, mm("100")) == 174 and of_cells(3, 16, mm("100")) == 5890
+expect of_cells(3, 6, mm("100")) == 15_707
+expect of_cells(1, 3960, mm("0.01")) == 0 and of_cells(4096, 4096, mm("10000")) == 3_141_592
+
+// These are 1146407.9999994 and 833719.0000023 hundredths, from fractions that are close to pi.
+expect of_cells(1, 1, mm("3649.13")) == 1_146_407 and of_cells(1, 1, mm("2653.81")) == 833_719
