@@ -50,3 +50,22 @@ pub fn narrowest_stripe(cells: [Bool]) -> Size {
 
   widths.min() else panic("the ring has a cell")
 }
+
+// Tries every way of cutting the ring into stripes that are this wide. Turning a ring or swapping
+// its colors changes nothing, so the first stripe is an arc that starts at cell 0.
+pub fn has_wide_ring(sensors: Size, directions: Size, width: Size) -> Bool {
+  can_finish_ring([], sensors, directions, width)
+}
+
+fn can_finish_ring(cells: [Bool], sensors: Size, directions: Size, width: Size) -> Bool {
+  if cells.size == directions {
+    return narrowest_stripe(cells) >= width and is_good_ring(sensors, cells)
+  }
+
+  color = not (cells.last() else false)
+  for size in width..=directions - cells.size {
+    if can_finish_ring(cells + List.filled(size, color), sensors, directions, width) { return true }
+  }
+
+  false
+}

@@ -1,8 +1,11 @@
 // Backtracks to find a chain of readings from distinct necklaces, each one bit from the last, that
 // closes onto a rotation of its start.
+part wide_search
+
 import ./necklaces { max_usable }
 import ./pool { Moves, Pool }
 import ./readings { Reading, SensorCount, flip, max_sensors, rotate }
+import ./windows { Plan, Windows }
 
 // The last reading is one bit from the first one rotated `twist` times.
 pub type Chain { slots: [Reading; max_usable], length: Size, pub readonly twist: Size }
@@ -15,8 +18,9 @@ pub type Outcome = found(Chain) | no_chain | out_of_budget
 // `steps` is what was charged to the budget, which may be more than were taken.
 pub data Attempt { outcome: Outcome, steps: Size }
 
-pub fn find_chain(sensors: SensorCount, length: Size, budget: Size) -> Attempt {
-  require length > 0
+// Every stripe of the chain's ring is to be at least `width` cells wide.
+pub fn find_chain(sensors: SensorCount, length: Size, budget: Size, width: Size = 1) -> Attempt {
+  require length > 0, width > 0
   claim result.steps <= budget
   claim if result.outcome is :out_of_budget { result.steps == budget }
 
@@ -43,7 +47,12 @@ pub fn find_chain(sensors: SensorCount, length: Size, budget: Size) -> Attempt {
       if not unused.has(necklaces.containing(start, sensors)) { continue }
 
       allowed = min(turn, budget - steps)
-      (progress, steps_left) = run_from(Goal(start, sensors, length), unused, allowed, edit slots)
+      (progress, steps_left) = if width == 1 {
+        run_from(Goal(start, sensors, length), unused, allowed, edit slots)
+      } else {
+        run_wide_from(Plan { sensors, length, width }, start, unused, allowed, edit slots)
+      }
+
       steps += allowed - steps_left
       match progress {
         :closed(twist) => return Attempt { outcome: :found(Chain { slots, length, twist }), steps }

@@ -3,6 +3,7 @@
 // Each move of a chain takes one sensor across an edge of the paint, and so fixes where that edge
 // is. Every sensor has its own stretch of the ring, which it sweeps during the chain. An edge keeps
 // the next one away in its own stretch, and near the chain's ends also in the stretches beside it.
+import ./pool { Moves }
 import ./readings { Reading, SensorCount, max_sensors }
 
 // A chain makes `length` moves, and its ring's stripes have to be at least `width` cells wide.
@@ -19,6 +20,14 @@ pub inline fn Windows.allows(self, sensor: Size, position: Size) -> Bool {
   require sensor < max_sensors
 
   @earliest[sensor] <= position <= @latest[sensor]
+}
+
+// Returns the moves that may be made at this position.
+pub fn Windows.open_moves(self, plan: Plan, position: Size) -> Moves {
+  var moves: Moves = 0
+  for sensor in 0..plan.sensors { moves |= u16(@allows(sensor, position)) << sensor }
+
+  moves
 }
 
 // Returns the windows that are left once this sensor has made the move at this position.
