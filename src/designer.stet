@@ -1,21 +1,36 @@
 // Turns a request into a checked ring, or the reason why there isn't one.
+import big
 import ./cells { CellCount, Cells }
 import ./counting { Obstacle }
 import ./readings { SensorCount, max_sensors, rotate }
 import ./ring { Ring }
 import ./search { Chain }
+import ./stripes
 
 pub data Design { ring: Ring, steps: Size }
 
-// A ring may exist even though the search gave up.
-pub type NoDesign = impossible(Obstacle) | gave_up(steps: Size)
+// How wide every stripe has to be.
+pub type Width = any_width | at_least(cells: big.Nat)
 
-pub fn design(sensors: SensorCount, directions: Int, budget: Size) -> Design {
+// `too_wide` means that every ring has a narrower stripe. A ring may exist though the search gave
+// up.
+pub type NoDesign = impossible(Obstacle) | too_wide | gave_up(steps: Size)
+
+pub fn design(
+  sensors: SensorCount,
+  directions: Int,
+  budget: Size,
+  wanted: Width = :any_width,
+) -> Design {
   require directions > 0
   claim if succeeds {
     result.ring.sensors == sensors
       and result.ring.cells.size == directions
       and result.steps <= budget
+  }
+
+  claim if succeeds and wanted is :at_least(cells) {
+    stripes.narrowest(result.ring.cells) >= cells.value()
   }
 
   // It only says that there's no ring if there's none, and it says so whatever the budget.
@@ -32,17 +47,71 @@ pub fn design(sensors: SensorCount, directions: Int, budget: Size) -> Design {
 
   if counting.obstacle(sensors, directions) is some(obstacle) { fail NoDesign.impossible(obstacle) }
 
-  attempt = search.find_chain(sensors, directions / sensors, budget)
+  match wanted {
+    :any_width => first_design(sensors, directions, budget)
+    :at_least(cells) => wide_design(sensors, directions, budget, cells)
+  }
+}
+
+// Returns the first ring that the search finds, however narrow its stripes are.
+fn first_design(sensors: SensorCount, directions: CellCount, budget: Size) -> Design {
+  match search_on(sensors, directions, 1, 0, budget) {
+    :found(first) => first
+    // Every request that counting allows has a ring, so this would be a bug and not an answer.
+    :ruled_out(_) => panic("the search missed a ring that counting allows")
+    :out_of_budget(steps) => fail NoDesign.gave_up(steps)
+  }
+}
+
+fn wide_design(
+  sensors: SensorCount,
+  directions: CellCount,
+  budget: Size,
+  cells: big.Nat,
+) -> Design {
+  // A ring has as many stripes as there are cells between two sensors, so their average width is
+  // the number of sensors.
+  width = cells.to_u64() else fail NoDesign.too_wide
+  if width > sensors { fail NoDesign.too_wide }
+
+  first = first_design(sensors, directions, budget)
+  if stripes.narrowest(first.ring.cells) >= width { return first }
+
+  match search_on(sensors, directions, Size(width), first.steps, budget) {
+    :found(wide) => wide
+    :ruled_out(_) => fail NoDesign.too_wide
+    :out_of_budget(steps) => fail NoDesign.gave_up(steps)
+  }
+}
+
+// Each count of steps is for the whole run.
+type Search = found(Design) | ruled_out(steps: Size) | out_of_budget(steps: Size)
+
+// Looks for a ring whose stripes are this wide, with what's left of the budget.
+fn search_on(
+  sensors: SensorCount,
+  directions: CellCount,
+  width: Size,
+  spent: Size,
+  budget: Size,
+) -> Search {
+  require spent <= budget
+
+  attempt = search.find_chain(sensors, directions / sensors, budget - spent, width)
+  steps = spent + attempt.steps
   chain = match attempt.outcome {
     :found(found) => found
-    // Every request that counting allows has a ring, so this would be a bug and not an answer.
-    :no_chain => panic("the search missed a ring that counting allows")
-    :out_of_budget => fail NoDesign.gave_up(attempt.steps)
+    :no_chain => return :ruled_out(steps)
+    :out_of_budget => return :out_of_budget(steps)
   }
 
   ring = Ring.checked(sensors, paint(chain, sensors, directions))
     else panic("the search's chain made a ring that breaks the rules")
-  Design { ring, steps: attempt.steps }
+  if width > 1 and stripes.narrowest(ring.cells) < width {
+    panic("the search's chain made a stripe that's too narrow")
+  }
+
+  :found(Design { ring, steps })
 }
 
 // Returns the numbers of sensors that counting doesn't rule out for this many directions.

@@ -1,3 +1,4 @@
+import big
 import ./cell_lists { to_list }
 import ./model
 
@@ -68,3 +69,56 @@ expect design(9, 360, 39) fails NoDesign.gave_up(39)
 expect suitable_sensor_counts(360) == [9, 10, 12]
 expect suitable_sensor_counts(16) == [8]
 expect suitable_sensor_counts(7) == []
+
+fn at_least(cells: Size) -> Width { :at_least(big.Nat.from_u64(u64(cells))) }
+
+// Returns the narrowest stripe of a ring that works in the model.
+fn width_in_model(found: Design) -> Size {
+  colors = to_list(found.ring.cells)
+  expect model.is_good_ring(found.ring.sensors, colors)
+  model.narrowest_stripe(colors)
+}
+
+const reach = [(9, 360, 7), (10, 360, 8), (12, 360, 9), (12, 3600, 5)]
+
+test "reaches the widths that the ticket asks for, and every narrower one" {
+  (sensors, directions, most) = each(reach)
+  for cells in 1..=most {
+    found = design(SensorCount(sensors), directions, 50_000, at_least(cells))
+    expect found.ring.cells.size == directions and width_in_model(found) >= cells
+  }
+}
+
+test "the usual ring is kept if it's wide enough, and otherwise its steps are counted" {
+  sensors = SensorCount(each(5..=9))
+  for directions in 2 * sensors..=min(most_directions[sensors - 1], 360) by 2 * sensors {
+    usual = design(sensors, directions, budget)
+    width = width_in_model(usual)
+    for cells in 1..=width {
+      expect design(sensors, directions, usual.steps, at_least(cells)) == usual
+    }
+
+    if width < 3 {
+      wide = design(sensors, directions, budget, at_least(3))
+      more = search.find_chain(sensors, directions / sensors, budget, 3).steps
+      expect width_in_model(wide) >= 3 and wide.steps == usual.steps + more
+    }
+  }
+}
+
+test "one budget covers both searches" {
+  full = design(9, 360, budget, at_least(7))
+  expect design(9, 360, full.steps, at_least(7)) == full
+  for short in 0..full.steps {
+    expect design(9, 360, short, at_least(7)) fails NoDesign.gave_up(short)
+  }
+}
+
+test "more cells than sensors are refused with no budget, after what counting refuses" {
+  expect design(9, 360, 0, at_least(10)) fails NoDesign.too_wide
+  expect design(9, 360, 0, :at_least(big.Nat.from_u64(1).shl(64))) fails NoDesign.too_wide
+  expect design(9, 360, 0, at_least(9)) fails NoDesign.gave_up(0)
+  expect design(9, 100, 0, at_least(10)) fails NoDesign.impossible(:not_a_multiple(18))
+}
+
+expect design(6, 36, budget, at_least(4)) fails NoDesign.too_wide

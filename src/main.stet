@@ -1,14 +1,16 @@
-// weathervane SENSORS DIRECTIONS [--budget STEPS] [--diameter MM]
+// weathervane SENSORS DIRECTIONS [--budget STEPS] [--diameter MM] [--stripe WIDTH]
 //
 // Designs one painted ring and its sensor positions, so that only one sensor changes at each step.
+import big
 import cli
 import io
 import system { Env }
 import ./counting { Obstacle }
-import ./designer { NoDesign }
+import ./designer { NoDesign, Width }
 import ./lengths { Length }
 import ./readings { SensorCount, max_sensors }
 import ./report { StripeLine }
+import ./stripe_option { Stripe }
 
 // A wrong command line exits with 2.
 const exit_impossible: u8 = 1
@@ -22,6 +24,7 @@ data Options {
   directions: DirectionCount,  // how many directions to tell apart
   budget: Size = 10_000_000,   // give up after this many search steps
   diameter: Length? = none,    // of the circle that the sensors read, in millimeters
+  stripe: Stripe? = none,      // the least width of a stripe, in cells
 }
 
 type DirectionCount = Int where it >= 1
@@ -30,21 +33,30 @@ Options is cli.Cli {
   sensors as "SENSORS",
   directions as "DIRECTIONS",
   budget as "--budget STEPS",
-  diameter as "--diameter MM"
+  diameter as "--diameter MM",
+  stripe as "--stripe WIDTH"
+}
+
+fn Options.width(self) -> Width {
+  match @stripe {
+    none => :any_width
+    some(:cells(count)) => :at_least(count)
+  }
 }
 
 fn Options.stripe_line(self) -> StripeLine {
-  if @diameter is none { :left_out } else { :shown(@diameter) }
+  if @diameter is none and @stripe is none { :left_out } else { :shown(@diameter) }
 }
 
 fn main() -> u8 {
   // It searches once, for what was asked, and prints only a design for that.
   claim designer.design.calls.size <= 1
-  claim before designer.design(sensors, directions, budget) {
+  claim before designer.design(sensors, directions, budget, wanted) {
     last read_options returned asked
       and sensors == asked.sensors
       and directions == asked.directions
       and budget == asked.budget
+      and wanted == asked.width()
   }
 
   claim before report.write(design, _) {
@@ -59,7 +71,8 @@ fn main() -> u8 {
   }
 
   // Giving up is never mistaken for there being no ring, or for success.
-  claim (result == 1) == designer.design failed NoDesign.impossible(_)
+  claim (result == 1)
+    == (designer.design failed NoDesign.impossible(_) or designer.design failed NoDesign.too_wide)
   claim (result == 3) == designer.design failed NoDesign.gave_up(_)
 
   // A request only succeeds once its whole report has been written.
@@ -71,7 +84,12 @@ fn main() -> u8 {
   claim report.write.calls.size <= 1
 
   options = read_options() catch e { return cli.report(e) }
-  design = designer.design(options.sensors, options.directions, options.budget) catch e {
+  design = designer.design(
+    options.sensors,
+    options.directions,
+    options.budget,
+    options.width(),
+  ) catch e {
     return report_no_design(options, e)
   }
 
@@ -113,15 +131,35 @@ fn report_no_design(options: Options, reason: NoDesign) -> u8 {
       why = explain(options.sensors, obstacle)
       report_error(exit_impossible, "no such ring exists: {why}. {advice(options.directions)}")
     }
+    :too_wide => {
+      rings = "{with_sensors(options.sensors)} and {options.directions} directions"
+      why = "{rings}, there can't be {describe(options.width())}"
+      report_error(exit_impossible, "no such ring exists: {why}. Try --stripe widest.")
+    }
     :gave_up(steps) => {
       spent = steps.with_noun("search step", "search steps")
-      report_error(exit_gave_up, "gave up after {spent}. A larger --budget may find a ring.")
+      hint = if options.width() is :at_least(_) { ", or try --stripe widest" } else { "" }
+      sought = describe(options.width())
+      report_error(
+        exit_gave_up,
+        "gave up after {spent}. A larger --budget may find {sought}{hint}.",
+      )
     }
   }
 }
 
+fn describe(wanted: Width) -> Text {
+  :at_least(count) = wanted else return "a ring"
+  unit = if count == big.Nat.from_u64(1) { "cell" } else { "cells" }
+  "a ring whose stripes are all at least {count} {unit} wide"
+}
+
+fn with_sensors(sensors: SensorCount) -> Text {
+  "with {sensors.with_noun("sensor", "evenly spaced sensors")}"
+}
+
 fn explain(sensors: SensorCount, obstacle: Obstacle) -> Text {
-  given = "with {sensors.with_noun("sensor", "evenly spaced sensors")}"
+  given = with_sensors(sensors)
   match obstacle {
     :too_many(0) => "{given}, no number of directions works"
     :too_many(most) => "{given}, there can be at most {most} directions"

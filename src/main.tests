@@ -98,10 +98,12 @@ test "a diameter adds a line about the narrowest stripe" with scenarios {
   })
 }
 
-table Summary | arguments: Str         | third_line: Str {
-  one_cell    | "1 2 --diameter 10000" | "1 cell, 180.000 degrees, 15707.96 mm."
-  too_fine    | "9 360 --diameter 100" | "2 cells, 2.000 degrees, 1.74 mm."
-  tiny        | "7 14 --diameter 0.01" | "3 cells, 77.143 degrees, 0.00 mm."
+table Summary      | arguments: Str                    | third_line: Str {
+  one_cell         | "1 2 --diameter 10000"            | "1 cell, 180.000 degrees, 15707.96 mm."
+  too_fine         | "9 360 --diameter 100"            | "2 cells, 2.000 degrees, 1.74 mm."
+  wider_than_asked | "8 16 --stripe 2"                 | "3 cells, 67.500 degrees."
+  searched_on      | "9 360 --stripe 7 --diameter 100" | "7 cells, 7.000 degrees, 6.10 mm."
+  tiny             | "7 14 --diameter 0.01"            | "3 cells, 77.143 degrees, 0.00 mm."
 }
 
 test "rounds the degrees to the nearest, and the millimeters down" with scenarios {
@@ -112,11 +114,15 @@ test "rounds the degrees to the nearest, and the millimeters down" with scenario
   })
 }
 
-table Refusal | arguments: Str | message: Str {
-  uneven      | "9 16"         | "with 9 evenly spaced sensors, the number of directions has to be a multiple of 18. Numbers of sensors that give 16: 8."
-  too_many    | "6 360"        | "with 6 evenly spaced sensors, there can be at most 48 directions. Numbers of sensors that give 360: 9, 10, 12."
-  opposite    | "2 4"          | "with 2 evenly spaced sensors, no number of directions works. No number of sensors up to 12 gives 4."
-  just_one    | "1 1"          | "with 1 sensor, the number of directions has to be a multiple of 2. No number of sensors up to 12 gives 1."
+table Refusal | arguments: Str                      | message: Str {
+  uneven      | "9 16"                              | "with 9 evenly spaced sensors, the number of directions has to be a multiple of 18. Numbers of sensors that give 16: 8."
+  too_many    | "6 360"                             | "with 6 evenly spaced sensors, there can be at most 48 directions. Numbers of sensors that give 360: 9, 10, 12."
+  opposite    | "2 4"                               | "with 2 evenly spaced sensors, no number of directions works. No number of sensors up to 12 gives 4."
+  just_one    | "1 1"                               | "with 1 sensor, the number of directions has to be a multiple of 2. No number of sensors up to 12 gives 1."
+  ruled_out   | "6 36 --stripe 4"                   | "with 6 evenly spaced sensors and 36 directions, there can't be a ring whose stripes are all at least 4 cells wide. Try --stripe widest."
+  too_wide    | "9 360 --stripe 10 --budget 0"      | "with 9 evenly spaced sensors and 360 directions, there can't be a ring whose stripes are all at least 10 cells wide. Try --stripe widest."
+  vast        | "1 2 --stripe 99999999999999999999" | "with 1 sensor and 2 directions, there can't be a ring whose stripes are all at least 99999999999999999999 cells wide. Try --stripe widest."
+  both        | "9 16 --stripe 10"                  | "with 9 evenly spaced sensors, the number of directions has to be a multiple of 18. Numbers of sensors that give 16: 8."
 }
 
 test "says why no ring exists" with scenarios {
@@ -134,6 +140,16 @@ test "says when it gives up" with scenarios {
   })
 }
 
+test "says what width it gave up on" with scenarios {
+  (cells, width) = each((7, "7 cells"), (1, "1 cell"))
+  stderr = "weathervane: gave up after 39 search steps. A larger --budget may find a ring whose "
+    + "stripes are all at least {width} wide, or try --stripe widest.\n"
+  with_tool(() => {
+    expect run_command("9 360 --stripe {cells} --budget 39")
+      == CommandResult { exit_code: 3, stderr }
+  })
+}
+
 test "refuses a wrong command line" with scenarios {
   arguments = each("0 6", "13 26", "-1 6", "many 6", "", "3", "3 0", "3 -6", "3 6 --budget -1")
   with_tool(() => {
@@ -147,6 +163,14 @@ test "names a diameter that's wrong" with scenarios {
   with_tool(() => {
     refused = run_command("3 6 --diameter {diameter}")
     expect refused.exit_code == 2 and refused.stdout == "" and refused.stderr.contains("--diameter")
+  })
+}
+
+test "names a stripe that's wrong" with scenarios {
+  stripe = each("0", "00", "-1", "+5", "4.5", "wide", "")
+  with_tool(() => {
+    refused = run_command("3 6 --diameter 100 --stripe {stripe}")
+    expect refused.exit_code == 2 and refused.stdout == "" and refused.stderr.contains("--stripe")
   })
 }
 
