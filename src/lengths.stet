@@ -1,4 +1,5 @@
 // Lengths in millimeters, along the circle that the sensors read. They're counted in hundredths.
+import big { Integer }
 import ./cells { CellCount }
 
 // A length that the user gives.
@@ -39,6 +40,19 @@ pub fn of_cells(count: CellCount, directions: CellCount, diameter: Length) -> Si
   claim not reaches(count, directions, diameter, result + 1)
 
   Size(pi_units * diameter.hundredths * count / (units_in_one * directions))
+}
+
+// Returns the fewest whole cells that reach this length.
+pub fn cells_to_reach(length: Length, directions: Int, diameter: Length) -> big.Nat {
+  require directions > 0
+  claim every count: Int {
+    reaches(count, directions, diameter, length.hundredths) == (count >= result.value())
+  }
+
+  wanted = Integer.from_i128(units_in_one * length.hundredths).mul_int(directions)
+  circle = Integer.from_i128(pi_units * diameter.hundredths)
+  count = wanted.div_rounded(circle, :ceiling) else panic("a diameter is above 0")
+  count.magnitude
 }
 
 // This many cells are at least this long.

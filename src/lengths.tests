@@ -23,3 +23,25 @@ expect of_cells(1, 3960, mm("0.01")) == 0 and of_cells(4096, 4096, mm("10000")) 
 
 // These are 1146407.9999994 and 833719.0000023 hundredths, from fractions that are close to pi.
 expect of_cells(1, 1, mm("3649.13")) == 1_146_407 and of_cells(1, 1, mm("2653.81")) == 833_719
+
+fn cells_for(length: Str, directions: Int, diameter: Str) -> Text {
+  "{cells_to_reach(mm(length), directions, mm(diameter))}"
+}
+
+// Three of these cells are 23.5619 mm.
+expect cells_for("23.56", 8, "20") == "3" and cells_for("23.57", 8, "20") == "4"
+expect cells_for("0.01", 2, "10000") == "1" and cells_for("10000", 3960, "0.01") == "1260507150"
+expect cells_for("10000", Int.max_value(), "0.01").size == 25
+
+test "a stripe's printed length asks for no more cells than it has" (
+  diameter: Length,
+  a: u16,
+  b: u16,
+) {
+  directions = 1 + Int(a) % 4096
+  count = 1 + Int(b) % directions
+  if Length.parse(spell(of_cells(count, directions, diameter))) is some(length) {
+    expect cells_to_reach(length, directions, diameter).to_u64() is some(cells)
+      and 1 <= cells <= count
+  }
+}

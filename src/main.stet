@@ -24,8 +24,10 @@ data Options {
   directions: DirectionCount,  // how many directions to tell apart
   budget: Size = 10_000_000,   // give up after this many search steps
   diameter: Length? = none,    // of the circle that the sensors read, in millimeters
-  stripe: Stripe? = none,      // the least width of a stripe, in cells
+  stripe: Stripe? = none,      // the least width of a stripe, in cells or as 4.5mm
 }
+  where stripe is not some(:length(_)) or diameter is not none,
+    "a stripe in millimeters needs --diameter"
 
 type DirectionCount = Int where it >= 1
 
@@ -41,6 +43,10 @@ fn Options.width(self) -> Width {
   match @stripe {
     none => :any_width
     some(:cells(count)) => :at_least(count)
+    some(:length(length)) => {
+      diameter = @diameter else panic("a length comes with a diameter")
+      :at_least(lengths.cells_to_reach(length, @directions, diameter))
+    }
   }
 }
 

@@ -98,6 +98,53 @@ test "a diameter adds a line about the narrowest stripe" with scenarios {
   })
 }
 
+const four_sensors = """
+  4 sensors, 8 directions, 45.000 degrees apart
+  Found in 2 search steps. All angles run clockwise, as seen from above.
+  Narrowest stripe: 3 cells, 135.000 degrees, 23.56 mm.
+
+  RING
+  It turns with the vane. Cell 0 is centered under the pointer, and # is paint.
+  cell  degrees
+     0    0.000  ##.....#
+
+  ARCS TO PAINT
+  Paint clockwise between these angles from the pointer. An arc may cross 0.
+     from       to
+  292.500   67.500
+
+  SENSORS
+  Fix them to the mast, at these angles from north. A sensor reads 1 over paint.
+  sensor  degrees
+       0    0.000
+       1   90.000
+       2  180.000
+       3  270.000
+
+  DECODING TABLE
+  Sensor 0 is the rightmost digit. A reading that isn't listed means a fault.
+  reading  direction  degrees
+     0001          0    0.000
+     0010          2   90.000
+     0011          1   45.000
+     0100          4  180.000
+     0110          3  135.000
+     1000          6  270.000
+     1001          7  315.000
+     1100          5  225.000
+
+  """
+
+test "a length asks for the fewest cells that reach it" with scenarios {
+  with_tool(() => {
+    expect run_command("4 8 --diameter 20 --stripe 23.56mm")
+      == CommandResult { stdout: four_sensors }
+    expect run_command("4 8 --diameter 20 --stripe 23.57mm") == run_command("4 8 --stripe 4")
+    expect run_command("9 360 --diameter 100 --stripe 4.5mm")
+      == run_command("9 360 --diameter 100 --stripe 6")
+  })
+}
+
 table Summary      | arguments: Str                    | third_line: Str {
   one_cell         | "1 2 --diameter 10000"            | "1 cell, 180.000 degrees, 15707.96 mm."
   too_fine         | "9 360 --diameter 100"            | "2 cells, 2.000 degrees, 1.74 mm."
@@ -114,15 +161,16 @@ test "rounds the degrees to the nearest, and the millimeters down" with scenario
   })
 }
 
-table Refusal | arguments: Str                      | message: Str {
-  uneven      | "9 16"                              | "with 9 evenly spaced sensors, the number of directions has to be a multiple of 18. Numbers of sensors that give 16: 8."
-  too_many    | "6 360"                             | "with 6 evenly spaced sensors, there can be at most 48 directions. Numbers of sensors that give 360: 9, 10, 12."
-  opposite    | "2 4"                               | "with 2 evenly spaced sensors, no number of directions works. No number of sensors up to 12 gives 4."
-  just_one    | "1 1"                               | "with 1 sensor, the number of directions has to be a multiple of 2. No number of sensors up to 12 gives 1."
-  ruled_out   | "6 36 --stripe 4"                   | "with 6 evenly spaced sensors and 36 directions, there can't be a ring whose stripes are all at least 4 cells wide. Try --stripe widest."
-  too_wide    | "9 360 --stripe 10 --budget 0"      | "with 9 evenly spaced sensors and 360 directions, there can't be a ring whose stripes are all at least 10 cells wide. Try --stripe widest."
-  vast        | "1 2 --stripe 99999999999999999999" | "with 1 sensor and 2 directions, there can't be a ring whose stripes are all at least 99999999999999999999 cells wide. Try --stripe widest."
-  both        | "9 16 --stripe 10"                  | "with 9 evenly spaced sensors, the number of directions has to be a multiple of 18. Numbers of sensors that give 16: 8."
+table Refusal | arguments: Str                       | message: Str {
+  uneven      | "9 16"                               | "with 9 evenly spaced sensors, the number of directions has to be a multiple of 18. Numbers of sensors that give 16: 8."
+  too_many    | "6 360"                              | "with 6 evenly spaced sensors, there can be at most 48 directions. Numbers of sensors that give 360: 9, 10, 12."
+  opposite    | "2 4"                                | "with 2 evenly spaced sensors, no number of directions works. No number of sensors up to 12 gives 4."
+  just_one    | "1 1"                                | "with 1 sensor, the number of directions has to be a multiple of 2. No number of sensors up to 12 gives 1."
+  ruled_out   | "6 36 --stripe 4"                    | "with 6 evenly spaced sensors and 36 directions, there can't be a ring whose stripes are all at least 4 cells wide. Try --stripe widest."
+  too_wide    | "9 360 --stripe 10 --budget 0"       | "with 9 evenly spaced sensors and 360 directions, there can't be a ring whose stripes are all at least 10 cells wide. Try --stripe widest."
+  too_long    | "4 8 --diameter 20 --stripe 23.57mm" | "with 4 evenly spaced sensors and 8 directions, there can't be a ring whose stripes are all at least 4 cells wide. Try --stripe widest."
+  vast        | "1 2 --stripe 99999999999999999999"  | "with 1 sensor and 2 directions, there can't be a ring whose stripes are all at least 99999999999999999999 cells wide. Try --stripe widest."
+  both        | "9 16 --stripe 10"                   | "with 9 evenly spaced sensors, the number of directions has to be a multiple of 18. Numbers of sensors that give 16: 8."
 }
 
 test "says why no ring exists" with scenarios {
@@ -167,10 +215,18 @@ test "names a diameter that's wrong" with scenarios {
 }
 
 test "names a stripe that's wrong" with scenarios {
-  stripe = each("0", "00", "-1", "+5", "4.5", "wide", "")
+  stripe =
+    each("0", "00", "-1", "+5", "4.5", "wide", "", "mm", "0mm", "10000.01mm", "4.125mm", "4cm")
   with_tool(() => {
     refused = run_command("3 6 --diameter 100 --stripe {stripe}")
     expect refused.exit_code == 2 and refused.stdout == "" and refused.stderr.contains("--stripe")
+  })
+}
+
+test "a length needs a diameter, even if counting would refuse the request" with scenarios {
+  with_tool(() => {
+    refused = run_command("9 {each(360, 16)} --stripe 4mm")
+    expect refused.exit_code == 2 and refused.stdout == "" and refused.stderr.contains("--diameter")
   })
 }
 

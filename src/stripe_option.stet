@@ -1,20 +1,24 @@
 // What `--stripe` may ask for.
 import big
+import ./lengths { Length, length_rule }
 
-pub type Stripe = cells(big.Nat)
+pub type Stripe = cells(big.Nat) | length(Length)
 
 pub Stripe is Shown {
   fn text(self) -> Text {
     match self {
       :cells(count) => "{count}"
+      :length(length) => "{length}mm"
     }
   }
 }
 
 pub Stripe is FromText {
-  misfit = "has to be a whole number of cells from 1"
+  misfit = "has to be a whole number of cells from 1, or millimeters such as 4.5mm, {length_rule}"
 
   fn read(text: Str) -> Stripe? {
+    if text.strip_suffix("mm") is some(number) { return :length(try Length.parse(number)) }
+
     count = try big.Nat.parse_decimal(text, max_digits: text.size)
     if count.is_zero() { none } else { :cells(count) }
   }
