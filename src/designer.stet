@@ -7,10 +7,14 @@ import ./ring { Ring }
 import ./search { Chain }
 import ./stripes
 
-pub data Design { ring: Ring, steps: Size }
+// `wider` is only given if the widest ring was asked for.
+pub data Design { ring: Ring, steps: Size, wider: Wider? = none }
+
+// What's known of rings whose narrowest stripe is wider than the design's.
+pub type Wider = ruled_out | may_exist
 
 // How wide every stripe has to be.
-pub type Width = any_width | at_least(cells: big.Nat)
+pub type Width = any_width | at_least(cells: big.Nat) | widest
 
 // `too_wide` means that every ring has a narrower stripe. A ring may exist though the search gave
 // up.
@@ -42,15 +46,25 @@ pub fn design(
   claim search.take_step.calls.size <= budget
   claim if succeeds { search.take_step.calls.size <= result.steps }
   claim if fails NoDesign.gave_up(steps) { steps == budget }
-  claim (fails NoDesign.gave_up(_))
-    == any search.find_chain returned attempt { attempt.outcome is :out_of_budget }
+  claim (fails NoDesign.gave_up(_)) == (ran_out() and not (wanted is :widest and found_a_chain()))
+  claim if succeeds { (result.wider is some(:may_exist)) == ran_out() }
+  claim if succeeds { (result.wider is not none) == (wanted is :widest) }
 
   if counting.obstacle(sensors, directions) is some(obstacle) { fail NoDesign.impossible(obstacle) }
 
   match wanted {
     :any_width => first_design(sensors, directions, budget)
     :at_least(cells) => wide_design(sensors, directions, budget, cells)
+    :widest => widest_design(sensors, directions, budget)
   }
+}
+
+spec fn ran_out() -> Bool {
+  any search.find_chain returned attempt { attempt.outcome is :out_of_budget }
+}
+
+spec fn found_a_chain() -> Bool {
+  any search.find_chain returned attempt { attempt.outcome is :found(_) }
 }
 
 // Returns the first ring that the search finds, however narrow its stripes are.
@@ -81,6 +95,22 @@ fn wide_design(
     :found(wide) => wide
     :ruled_out(_) => fail NoDesign.too_wide
     :out_of_budget(steps) => fail NoDesign.gave_up(steps)
+  }
+}
+
+// Asks for one cell more than the best ring has, until there's no answer. The budget only decides
+// where that stops, so a larger one never gives a narrower ring.
+fn widest_design(sensors: SensorCount, directions: CellCount, budget: Size) -> Design {
+  var best = first_design(sensors, directions, budget)
+  loop {
+    width = stripes.narrowest(best.ring.cells) + 1
+    if width > sensors { return Design { ..best, wider: :ruled_out } }
+
+    match search_on(sensors, directions, width, best.steps, budget) {
+      :found(wider) => best = wider
+      :ruled_out(steps) => return Design { ..best, steps, wider: :ruled_out }
+      :out_of_budget(steps) => return Design { ..best, steps, wider: :may_exist }
+    }
   }
 }
 

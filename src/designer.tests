@@ -122,3 +122,56 @@ test "more cells than sensors are refused with no budget, after what counting re
 }
 
 expect design(6, 36, budget, at_least(4)) fails NoDesign.too_wide
+
+test "the widest ring reaches the widths that the ticket asks for" {
+  (sensors, directions, most) = each(reach)
+  found = design(SensorCount(sensors), directions, 100_000, :widest)
+  expect found.ring.cells.size == directions and width_in_model(found) >= most
+}
+
+test "with up to 6 sensors, every request is settled, and as the model says" {
+  set_time_limit(120s)
+  sensors = SensorCount(each(1..=6))
+  for directions in 2 * sensors..=most_directions[sensors - 1] by 2 * sensors {
+    widest = design(sensors, directions, budget, :widest)
+    width = width_in_model(widest)
+    expect widest.wider is some(:ruled_out)
+    expect not model.has_wide_ring(sensors, directions, width + 1)
+    for cells in 1..=width {
+      expect width_in_model(design(sensors, directions, budget, at_least(cells))) >= cells
+    }
+
+    for cells in width + 1..=sensors + 1 {
+      expect design(sensors, directions, budget, at_least(cells)) fails NoDesign.too_wide
+    }
+  }
+}
+
+test "a larger budget never gives a narrower ring, and only the whole search settles it" {
+  set_time_limit(120s)
+  (sensors, directions) = each((SensorCount(5), 10), (6, 48), (7, 70), (12, 120))
+  needed = design(sensors, directions, budget).steps
+  full = design(sensors, directions, budget, :widest)
+  expect full.wider is some(:ruled_out) and design(sensors, directions, full.steps, :widest) == full
+  for short in 0..needed {
+    expect design(sensors, directions, short, :widest) fails NoDesign.gave_up(short)
+  }
+
+  var width = 1
+  for short in needed..full.steps {
+    found = design(sensors, directions, short, :widest)
+    expect found.steps == short and found.wider is some(:may_exist)
+    expect width <= width_in_model(found) <= width_in_model(full)
+    width = width_in_model(found)
+  }
+}
+
+test "every request gets a widest ring that works in the model" (sensors: SensorCount, pick: u16) {
+  lengths = most_directions[sensors - 1] / (2 * sensors)
+  if lengths > 0 {
+    directions = 2 * sensors * (1 + pick % lengths)
+    found = design(sensors, directions, budget, :widest)
+    expect found.steps <= budget
+    expect model.is_good_ring(sensors, to_list(found.ring.cells))
+  }
+}

@@ -24,7 +24,7 @@ data Options {
   directions: DirectionCount,  // how many directions to tell apart
   budget: Size = 10_000_000,   // give up after this many search steps
   diameter: Length? = none,    // of the circle that the sensors read, in millimeters
-  stripe: Stripe? = none,      // the least width of a stripe, in cells or as 4.5mm
+  stripe: Stripe? = none,      // the least width of a stripe: 5 (cells), 4.5mm or widest
 }
   where stripe is not some(:length(_)) or diameter is not none,
     "a stripe in millimeters needs --diameter"
@@ -42,6 +42,7 @@ Options is cli.Cli {
 fn Options.width(self) -> Width {
   match @stripe {
     none => :any_width
+    some(:widest) => :widest
     some(:cells(count)) => :at_least(count)
     some(:length(length)) => {
       diameter = @diameter else panic("a length comes with a diameter")

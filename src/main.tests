@@ -145,6 +145,26 @@ test "a length asks for the fewest cells that reach it" with scenarios {
   })
 }
 
+test "says when no ring is wider" with scenarios {
+  lines = "Narrowest stripe: 3 cells, 180.000 degrees, 157.07 mm.\nNo ring has wider stripes.\n"
+  stdout = three_sensors.replace("above.\n", "above.\n{lines}")
+  with_tool(() => {
+    expect run_command("3 6 --stripe widest --diameter 100") == CommandResult { stdout }
+  })
+}
+
+test "prints the widest ring so far when the budget runs out, if there's one" with scenarios {
+  with_tool(() => {
+    printed = run_command("9 360 --stripe widest --budget 203")
+    expect printed.exit_code == 0 and printed.stderr == ""
+    expect printed.stdout.lines()[2..4] == [
+      "Narrowest stripe: 2 cells, 2.000 degrees.",
+      "The budget ran out. A ring with wider stripes may exist.",
+    ]
+    expect run_command("9 360 --stripe widest --budget 202") == run_command("9 360 --budget 202")
+  })
+}
+
 table Summary      | arguments: Str                    | third_line: Str {
   one_cell         | "1 2 --diameter 10000"            | "1 cell, 180.000 degrees, 15707.96 mm."
   too_fine         | "9 360 --diameter 100"            | "2 cells, 2.000 degrees, 1.74 mm."
@@ -215,8 +235,21 @@ test "names a diameter that's wrong" with scenarios {
 }
 
 test "names a stripe that's wrong" with scenarios {
-  stripe =
-    each("0", "00", "-1", "+5", "4.5", "wide", "", "mm", "0mm", "10000.01mm", "4.125mm", "4cm")
+  stripe = each(
+    "0",
+    "00",
+    "-1",
+    "+5",
+    "4.5",
+    "wide",
+    "widestmm",
+    "",
+    "mm",
+    "0mm",
+    "10000.01mm",
+    "4.125mm",
+    "4cm",
+  )
   with_tool(() => {
     refused = run_command("3 6 --diameter 100 --stripe {stripe}")
     expect refused.exit_code == 2 and refused.stdout == "" and refused.stderr.contains("--stripe")

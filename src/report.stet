@@ -89,6 +89,12 @@ fn add_summary(edit out: Page, design: Design, stripe_line: StripeLine) {
     width = stripes.narrowest(design.ring.cells)
     add_narrowest_stripe(edit out, width, design.ring.cells.size, diameter)
   }
+
+  match design.wider {
+    some(:ruled_out) => out.add("No ring has wider stripes.\n")
+    some(:may_exist) => out.add("The budget ran out. A ring with wider stripes may exist.\n")
+    none => {}
+  }
 }
 
 fn add_narrowest_stripe(edit out: Page, width: Size, directions: CellCount, diameter: Length?) {
