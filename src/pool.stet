@@ -1,11 +1,12 @@
 // The necklaces that are free to go on a chain, and how they're joined.
-import ./necklaces { Necklace, necklace_count }
-import ./readings { Reading, SensorCount, flip, max_sensors }
+import ./necklaces { Necklace, necklace_count, unusable }
+import ./readings { Reading, SensorCount, flip, max_sensors, repeats }
 
 // An exit from a necklace is a one-bit change that leads to a free one. A necklace's rank is
 // `one_exit` for each of its exits, plus `taken` if it isn't free itself. Adding a sensor's number
 // to a rank breaks ties, and keeps the order otherwise.
 pub type Pool { ranks: [u16; necklace_count] }
+  claim every necklace in 0..necklace_count { @ranks[necklace] % one_exit == 0 }
 
 const one_exit = 16
 const taken = 16 * one_exit
@@ -13,9 +14,29 @@ const taken = 16 * one_exit
 // Bit s stands for the move that changes sensor s.
 pub type Moves = Reading
 
-pub fn Pool.full(sensors: SensorCount) -> Pool { full_pools[sensors - 1] }
+pub fn Pool.full(sensors: SensorCount) -> Pool {
+  claim every pattern in 0..1 << sensors { result.has_unless_repeating(Reading(pattern), sensors) }
 
-const full_pools = List.filled_by(max_sensors, at => fill(at + 1))
+  full_pools[sensors - 1]
+}
+
+const full_pools: TestedPools = List.filled_by(max_sensors, at => fill(at + 1))
+
+// The prover can't run `fill`, so the build tests that it leaves out no reading that a ring can
+// give.
+type TestedPools = List<Pool>
+  where it.size == max_sensors and every sensors in 1..=max_sensors {
+    every pattern in 0..1 << sensors {
+      it[sensors - 1].has_unless_repeating(Reading(pattern), sensors)
+    }
+  }
+
+pub fn Pool.has_unless_repeating(self, reading: Reading, sensors: SensorCount) -> Bool {
+  require reading < 1 << sensors
+
+  necklace = necklaces.containing(reading, sensors)
+  repeats(reading, sensors) or (necklace != unusable and @has(necklace))
+}
 
 fn fill(sensors: SensorCount) -> Pool {
   var pool = Pool { ranks: [taken; necklace_count] }
@@ -46,6 +67,12 @@ pub fn Pool.reachable_beside(self, reading: Reading, sensors: SensorCount) -> Ne
 // Two moves can lead to the same necklace, whose rank is then only right at the second. Going in
 // reverse makes that the lower sensor, which is the one that wins the tie.
 pub inline fn Pool.remove(edit self, reading: Reading, sensors: SensorCount) -> Int? {
+  claim every other in 0..necklace_count {
+    if (old self).has(Necklace(other)) and other != necklaces.containing(reading, sensors) {
+      @has(Necklace(other))
+    }
+  }
+
   @ranks[necklaces.containing(reading, sensors)] += taken
   var best = taken
 
@@ -73,8 +100,23 @@ pub inline fn Pool.put_back(edit self, reading: Reading, sensors: SensorCount) {
 // Of these moves, returns the one to the free necklace with the fewest exits, which should be
 // visited before it's cut off (Warnsdorff's rule). The lowest sensor wins a tie.
 pub inline fn Pool.best_move(self, reading: Reading, sensors: SensorCount, moves: Moves) -> Int? {
+  claim if result is some(sensor) { has_bit(moves, sensor) }
+  claim every sensor in 0..max_sensors {
+    if result is none and has_bit(moves, sensor) {
+      not @has(necklaces.containing(flip(reading, sensor), sensors))
+    }
+  }
+
   var best = taken, rest = moves
   while rest != 0 {
+    invariant best == taken or (0 <= best < taken and has_bit(moves, best % one_exit))
+    invariant rest & ~moves == 0
+    invariant every tried in 0..max_sensors {
+      if best == taken and has_bit(moves, tried) and not has_bit(rest, tried) {
+        not @has(necklaces.containing(flip(reading, tried), sensors))
+      }
+    }
+
     sensor = rest.trailing_zeros()
     rest &= rest - 1
     best = min(best, Int(@ranks[necklaces.containing(flip(reading, sensor), sensors)]) + sensor)
