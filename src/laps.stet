@@ -5,7 +5,7 @@ import ./readings { Reading, flip, rotate }
 import ./windows { Plan }
 
 // Each move is the sensor that changes between one reading and the next.
-pub spec data Lap { readings: List<Reading>, moves: List<Int> }
+pub data Lap { readings: List<Reading>, moves: List<Int> }
 
 pub spec fn is_lap(plan: Plan, lap: Lap) -> Bool {
   is_path(plan, lap)

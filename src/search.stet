@@ -1,7 +1,8 @@
 // Backtracks to find a chain of readings from distinct necklaces, each one bit from the last, that
 // closes onto a rotation of its start.
-part wide_search
+part wide_search, wide_search_proofs
 
+import ./laps { Lap, is_lap }
 import ./necklaces { max_usable }
 import ./pool { Moves, Pool }
 import ./readings { Reading, SensorCount, flip, max_sensors, rotate }

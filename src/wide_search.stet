@@ -11,6 +11,11 @@ fn run_wide_from(
   allowed: Size,
   edit chain: [Reading; max_usable],
 ) -> (Progress, Size) {
+  claim take_step.calls.size <= allowed
+  claim take_step.calls.size <= allowed - result.1
+  claim if result.0 is :out_of_steps { result.1 == 0 }
+  claim if result.0 is :dead_end { is_dead_start(plan, start, unused) }
+
   end = rotate(start, plan.sensors)
   tip = Tip { position: 0, reading: start, windows: Windows(plan) }
   extend(plan, end, tip, unused, allowed, edit chain)
@@ -30,12 +35,28 @@ fn extend(
   edit chain: [Reading; max_usable],
 ) -> (Progress, Size) {
   require tip.position < plan.length
+  claim take_step.calls.size <= allowed
   claim take_step.calls.size <= allowed - result.1
   claim if result.0 is :out_of_steps { result.1 == 0 }
+  claim if result.0 is :dead_end {
+    every lap: Lap { not goes_on(plan, lap, tip, end, unused) }
+  }
+
+  claim terminates
   decreases plan.length - tip.position
 
   moves_left = plan.length - tip.position
-  if not tip.windows.has_room(plan, moves_left, tip.reading ^ end) { return (:dead_end, allowed) }
+  if not tip.windows.has_room(plan, moves_left, tip.reading ^ end) {
+    prove every lap: Lap {
+      if goes_on(plan, lap, tip, end, unused) { false }
+    } by {
+      windows.lap_has_room(tip.windows, plan, lap, tip.position)
+      prove tip.windows.have_room_for(plan, lap.moves[tip.position..], tip.reading ^ end)
+    }
+
+    return (:dead_end, allowed)
+  }
+
   if allowed == 0 { return (:out_of_steps, 0) }
 
   take_step(edit chain, tip.position, tip.reading)
@@ -44,12 +65,29 @@ fn extend(
 
   var free = copy unused, untried = tip.windows.open_moves(plan, tip.position)
   _ = free.remove(tip.reading, plan.sensors)
+  prove every lap: Lap {
+    if goes_on(plan, lap, tip, end, unused) { is_free_after(plan, lap, tip.position, free) }
+  }
+
   while free.best_move(tip.reading, plan.sensors, untried) is some(sensor) {
+    invariant take_step.calls.size <= allowed - steps_left
+    invariant every lap: Lap {
+      if goes_on(plan, lap, tip, end, unused) { has_bit(untried, lap.moves[tip.position]) }
+    }
+
+    decreases untried
+
     untried &= ~(1 << sensor)
     next = Tip {
       position: tip.position + 1,
       reading: flip(tip.reading, sensor),
       windows: tip.windows.after(plan, sensor, tip.position),
+    }
+
+    prove every lap: Lap {
+      if goes_on(plan, lap, tip, end, unused) and lap.moves[tip.position] == sensor {
+        goes_on(plan, lap, next, end, free)
+      }
     }
 
     (progress, left) = extend(plan, end, next, free, steps_left, edit chain)
