@@ -27,10 +27,7 @@ proof fn keeps_limits(sensors: SensorCount, paint: [Bool], readings: [Reading]) 
   claim paint.size <= sensors * necklaces.longest_chain(sensors)
 
   spec gap = paint.size / sensors
-  prove every direction in 0..readings.size { gap_rotates(sensors, gap, readings, direction) } by {
-    turning_rotates(sensors, paint, readings, gap, direction)
-  }
-
+  has_single_track(sensors, gap, paint, readings)
   gap_is_even(sensors, gap, readings)
 
   // Half of the readings are even,
@@ -44,7 +41,7 @@ proof fn keeps_limits(sensors: SensorCount, paint: [Bool], readings: [Reading]) 
 }
 
 // Returns the direction that's this many steps on, which is at most a full circle.
-spec fn later(direction: Int, steps: Int, circle: Int) -> Int {
+pub spec fn later(direction: Int, steps: Int, circle: Int) -> Int {
   if direction + steps >= circle { direction + steps - circle } else { direction + steps }
 }
 
@@ -56,11 +53,20 @@ spec fn gap_rotates(sensors: SensorCount, gap: Int, readings: [Reading], directi
 }
 
 // This is all that the counting needs to know of a ring.
-spec fn is_single_track(sensors: SensorCount, gap: Int, readings: [Reading]) -> Bool {
+pub spec fn is_single_track(sensors: SensorCount, gap: Int, readings: [Reading]) -> Bool {
   gap > 0
     and readings.size == sensors * gap
     and is_gray_code(readings)
     and every direction in 0..readings.size { gap_rotates(sensors, gap, readings, direction) }
+}
+
+pub proof fn has_single_track(sensors: SensorCount, gap: Int, paint: [Bool], readings: [Reading]) {
+  require is_working_ring(sensors, paint, readings), paint.size == sensors * gap
+  claim is_single_track(sensors, gap, readings)
+
+  prove every direction in 0..readings.size { gap_rotates(sensors, gap, readings, direction) } by {
+    turning_rotates(sensors, paint, readings, gap, direction)
+  }
 }
 
 proof fn turning_rotates(
@@ -105,7 +111,7 @@ proof fn parity_alternates(readings: [Reading], direction: Int) {
   }
 }
 
-proof fn gap_is_even(sensors: SensorCount, gap: Int, readings: [Reading]) {
+pub proof fn gap_is_even(sensors: SensorCount, gap: Int, readings: [Reading]) {
   require is_single_track(sensors, gap, readings)
   claim gap % 2 == 0, readings.size % 2 == 0, readings.size % (2 * sensors) == 0
 
@@ -141,7 +147,7 @@ proof fn gaps_rotate(
   }
 }
 
-proof fn never_repeats(sensors: SensorCount, gap: Int, readings: [Reading], direction: Int) {
+pub proof fn never_repeats(sensors: SensorCount, gap: Int, readings: [Reading], direction: Int) {
   require is_single_track(sensors, gap, readings), 0 <= direction < readings.size
   claim readings[direction] < 1 << sensors, not repeats(readings[direction], sensors)
 

@@ -1,7 +1,13 @@
 // A lap is what a ring gives while it turns by the gap between two sensors. The wide search is
 // proved to miss none. None of this is in the built program.
-import ./necklaces
-import ./readings { Reading, flip, rotate }
+part laps_proofs
+
+import ./counting { is_single_track, is_working_ring, later }
+import ./necklaces { unusable }
+import ./pool { Pool }
+import ./readings { Reading, SensorCount, flip, rotate }
+import ./ring { is_set }
+import ./stripes { are_at_least, is_edge }
 import ./windows { Plan }
 
 // Each move is the sensor that changes between one reading and the next.

@@ -1,0 +1,212 @@
+// Why a ring with wide stripes has a lap from each of its readings.
+part of laps
+
+// The ring works, and has the plan's sizes and stripes.
+pub spec fn is_wide_ring(plan: Plan, paint: [Bool], readings: [Reading]) -> Bool {
+  paint.size == plan.sensors * plan.length
+    and is_working_ring(plan.sensors, paint, readings)
+    and are_at_least(paint, plan.width)
+}
+
+pub spec fn lap_from(plan: Plan, readings: [Reading], first: Int) -> Lap {
+  Lap {
+    readings: range_list(0, plan.length + 1).map(at => reading_after(readings, first, at)),
+    moves: range_list(0, plan.length).map(at => {
+      (reading_after(readings, first, at) ^ reading_after(readings, first, at + 1)).trailing_zeros()
+    }),
+  }
+}
+
+spec fn reading_after(readings: [Reading], first: Int, steps: Int) -> Reading {
+  readings.get(later(first, steps, readings.size)) else 0
+}
+
+pub proof fn ring_has_lap(plan: Plan, paint: List<Bool>, readings: List<Reading>, first: Size) {
+  require is_wide_ring(plan, paint, readings), first < readings.size
+
+  spec lap = lap_from(plan, readings, first)
+  claim is_lap(plan, lap), lap.readings[0] == readings[first]
+  claim every at in 0..plan.length { readings.has(lap.readings[at]) }
+
+  counting.has_single_track(plan.sensors, plan.length, paint, readings)
+  prove every at in 0..=plan.length {
+    lap.readings[at] == readings[later(first, at, readings.size)]
+  }
+
+  prove every at in 0..plan.length {
+    0 <= lap.moves[at] < plan.sensors
+      and lap.readings[at + 1] == flip(lap.readings[at], lap.moves[at])
+      and is_edge(paint, cell_under(plan, lap.moves[at], later(first, at, readings.size)))
+  } by {
+    step_crosses_edge(plan, paint, readings, later(first, at, readings.size), lap.moves[at])
+  }
+
+  prove is_spaced(plan, lap) by {
+    prove every b in 0..plan.length {
+      every a in 0..b { are_spaced(plan, a, lap.moves[a], b, lap.moves[b]) }
+    } by {
+      edges_are_spaced(plan, paint, first, a, lap.moves[a], b, lap.moves[b])
+    }
+  }
+
+  prove every b in 0..plan.length {
+    every a in 0..b {
+      necklaces.containing(lap.readings[a], plan.sensors)
+        != necklaces.containing(lap.readings[b], plan.sensors)
+    }
+  } by {
+    necklaces_differ_within_gap(
+      plan.sensors,
+      plan.length,
+      readings,
+      later(first, a, readings.size),
+      b - a,
+    )
+  }
+}
+
+spec fn cell_under(plan: Plan, sensor: Int, direction: Int) -> Int {
+  place = sensor * plan.length - direction
+  if place < 0 { place + plan.sensors * plan.length } else { place }
+}
+
+proof fn step_crosses_edge(
+  plan: Plan,
+  paint: [Bool],
+  readings: [Reading],
+  direction: Int,
+  move: Int,
+) {
+  require paint.size == plan.sensors * plan.length, is_working_ring(plan.sensors, paint, readings)
+  require 0 <= direction < readings.size
+
+  spec next = later(direction, 1, readings.size)
+
+  require move == (readings[direction] ^ readings[next]).trailing_zeros()
+
+  claim 0 <= move < plan.sensors, readings[next] == flip(readings[direction], move)
+  claim is_edge(paint, cell_under(plan, move, direction))
+
+  one_bit_differs(readings[direction], readings[next])
+  prove paint.size / plan.sensors == plan.length
+  prove move < plan.sensors
+  prove 0 <= move * plan.length < paint.size
+  prove is_set(readings[direction], move) == paint[cell_under(plan, move, direction)]
+  prove is_set(readings[next], move) == paint[cell_under(plan, move, next)]
+}
+
+proof fn one_bit_differs(a: Reading, b: Reading) {
+  require (a ^ b).count_ones() == 1
+
+  spec bit = (a ^ b).trailing_zeros()
+  claim 0 <= bit < 12 and b == flip(a, bit) and is_set(a, bit) != is_set(b, bit) by bits
+}
+
+proof fn edges_are_spaced(
+  plan: Plan,
+  paint: [Bool],
+  first: Int,
+  a: Int,
+  sensor_a: Int,
+  b: Int,
+  sensor_b: Int,
+) {
+  require paint.size == plan.sensors * plan.length, are_at_least(paint, plan.width)
+  require 0 <= first < paint.size, 0 <= a < b < plan.length
+  require 0 <= sensor_a < plan.sensors, 0 <= sensor_b < plan.sensors
+
+  spec edge_a = cell_under(plan, sensor_a, later(first, a, paint.size))
+  spec edge_b = cell_under(plan, sensor_b, later(first, b, paint.size))
+
+  require is_edge(paint, edge_a), is_edge(paint, edge_b)
+
+  claim are_spaced(plan, a, sensor_a, b, sensor_b)
+
+  spec between = sensor_a - sensor_b + if sensor_a < sensor_b { plan.sensors } else { 0 }
+  spec distance = b - a + between * plan.length
+  prove 0 < distance < paint.size
+  prove 0 <= sensor_a * plan.length < paint.size and 0 <= sensor_b * plan.length < paint.size
+  prove edge_a - edge_b == distance or edge_a - edge_b == distance - paint.size
+  prove stripes.are_apart(paint, min(edge_a, edge_b), max(edge_a, edge_b), plan.width)
+}
+
+// Turning by some gaps keeps the reading in its necklace, and rotates it that many times.
+proof fn gaps_count_up(
+  sensors: SensorCount,
+  gap: Int,
+  readings: [Reading],
+  direction: Int,
+  gaps: Size,
+) {
+  require is_single_track(sensors, gap, readings), 0 <= direction < readings.size, gaps < sensors
+
+  spec turned = later(direction, gaps * gap, readings.size)
+  spec before = readings[direction]
+  claim 0 <= gaps * gap <= readings.size - gap,
+    before < 1 << sensors,
+    readings[turned] < 1 << sensors
+  claim necklaces.containing(before, sensors) != unusable,
+    necklaces.rotations(before, sensors) < sensors
+  claim necklaces.containing(readings[turned], sensors) == necklaces.containing(before, sensors)
+  claim necklaces.rotations(readings[turned], sensors)
+    == later(necklaces.rotations(before, sensors), gaps, sensors)
+
+  counting.never_repeats(sensors, gap, readings, direction)
+  prove Pool.full(sensors).has_unless_repeating(before, sensors)
+  necklaces.rotating_counts_up(before, sensors)
+  if gaps > 0 {
+    gaps_count_up(sensors, gap, readings, direction, gaps - 1)
+    necklaces.rotating_counts_up(
+      readings[later(direction, (gaps - 1) * gap, readings.size)],
+      sensors,
+    )
+  }
+}
+
+// A ring gives the whole of each necklace, in directions that are a number of gaps apart.
+pub proof fn gives_whole_necklace(
+  sensors: SensorCount,
+  gap: Int,
+  readings: [Reading],
+  direction: Int,
+  other: Reading,
+) {
+  require is_single_track(sensors, gap, readings),
+    0 <= direction < readings.size,
+    other < 1 << sensors
+  require necklaces.containing(other, sensors) == necklaces.containing(readings[direction], sensors)
+  claim any gaps in 0..sensors {
+    readings.get(later(direction, gaps * gap, readings.size)) == other
+  }
+
+  gaps_count_up(sensors, gap, readings, direction, 0)
+  necklaces.rotating_counts_up(other, sensors)
+  spec ahead =
+    Int(necklaces.rotations(other, sensors)) - necklaces.rotations(readings[direction], sensors)
+  spec gaps = if ahead < 0 { ahead + sensors } else { ahead }
+  gaps_count_up(sensors, gap, readings, direction, gaps)
+  necklaces.places_differ(other, readings[later(direction, gaps * gap, readings.size)], sensors)
+}
+
+proof fn necklaces_differ_within_gap(
+  sensors: SensorCount,
+  gap: Int,
+  readings: [Reading],
+  direction: Int,
+  steps: Int,
+) {
+  require is_single_track(sensors, gap, readings), 0 <= direction < readings.size, 0 < steps < gap
+
+  spec other = readings[later(direction, steps, readings.size)]
+  claim necklaces.containing(other, sensors) != necklaces.containing(readings[direction], sensors)
+
+  prove every gaps in 0..sensors {
+    readings.get(later(direction, gaps * gap, readings.size)) != other
+  } by {
+    prove gaps * gap != steps and 0 <= gaps * gap < readings.size
+  }
+
+  if necklaces.containing(other, sensors) == necklaces.containing(readings[direction], sensors) {
+    gives_whole_necklace(sensors, gap, readings, direction, other)
+  }
+}
