@@ -173,7 +173,7 @@ proof fn half_have_parity(sensors: SensorCount, gap: Int, readings: [Reading], w
   pigeonhole(half, reading => reading, candidates)
 }
 
-spec fn readings_of(checked: Ring) -> List<Reading> {
+pub spec fn readings_of(checked: Ring) -> List<Reading> {
   range_list(0, checked.cells.size).map(direction => {
     if 0 <= direction < checked.cells.size {
       ring.read(checked.sensors, checked.cells, direction)
@@ -183,7 +183,7 @@ spec fn readings_of(checked: Ring) -> List<Reading> {
   })
 }
 
-proof fn checked_ring_works(checked: Ring, paint: [Bool], readings: [Reading]) {
+pub proof fn checked_ring_works(checked: Ring, paint: [Bool], readings: [Reading]) {
   require paint == checked.cells.colors(), readings == readings_of(checked)
   claim paint.size == checked.cells.size, is_working_ring(checked.sensors, paint, readings)
 
