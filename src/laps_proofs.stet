@@ -131,7 +131,7 @@ proof fn edges_are_spaced(
 }
 
 // Turning by some gaps keeps the reading in its necklace, and rotates it that many times.
-proof fn gaps_count_up(
+pub proof fn gaps_count_up(
   sensors: SensorCount,
   gap: Int,
   readings: [Reading],

@@ -2,10 +2,12 @@
 // closes onto a rotation of its start.
 part wide_search, wide_search_proofs
 
-import ./laps { Lap, is_lap }
+import ./counting
+import ./laps { Lap, is_lap, is_wide_ring }
 import ./necklaces { max_usable }
 import ./pool { Moves, Pool }
-import ./readings { Reading, SensorCount, flip, max_sensors, rotate }
+import ./readings { Reading, SensorCount, flip, max_sensors, repeats, rotate }
+import ./wide_rings { has_no_wide_ring }
 import ./windows { Plan, Windows }
 
 // The last reading is one bit from the first one rotated `twist` times.
@@ -25,6 +27,11 @@ pub fn find_chain(sensors: SensorCount, length: Size, budget: Size, width: Size 
   claim result.steps <= budget
   claim if result.outcome is :out_of_budget { result.steps == budget }
 
+  // The search for wide stripes misses no ring.
+  claim if width > 1 and result.outcome is :no_chain {
+    has_no_wide_ring(sensors, sensors * length, width)
+  }
+
   // Every step that's taken is charged, and the search can't run on without taking any.
   claim take_step.calls.size <= budget
   claim take_step.calls.size <= result.steps
@@ -34,14 +41,21 @@ pub fn find_chain(sensors: SensorCount, length: Size, budget: Size, width: Size 
   // short turn, and those that haven't been ruled out get twice as long in the next round.
   var unused = Pool.full(sensors), slots = [Reading(0); max_usable]
   var steps = 0, turn = first_turn_per_necklace * length
+  plan = Plan { sensors, length, width }
+  proof full_pool_has_all(plan)
   loop {
     invariant turn > 0 and steps <= budget
+    invariant take_step.calls.size <= steps
+    invariant if width > 1 { has_all_candidates(plan, unused) }
     decreases budget - steps
 
     spec steps_before = steps
     var is_settled = true
     for pattern in 0..1 << sensors {
       invariant steps_before <= steps <= budget and (is_settled or steps_before < steps)
+      invariant take_step.calls.size <= steps
+      invariant if width > 1 { has_all_candidates(plan, unused) }
+      invariant if width > 1 and is_settled { are_starts_ruled_out(plan, pattern) }
 
       start = Reading(pattern)
       if necklaces.rotations(start, sensors) != 0 { continue }
@@ -51,7 +65,7 @@ pub fn find_chain(sensors: SensorCount, length: Size, budget: Size, width: Size 
       (progress, steps_left) = if width == 1 {
         run_from(Goal(start, sensors, length), unused, allowed, edit slots)
       } else {
-        run_wide_from(Plan { sensors, length, width }, start, unused, allowed, edit slots)
+        run_wide_from(plan, start, unused, allowed, edit slots)
       }
 
       steps += allowed - steps_left
@@ -59,11 +73,24 @@ pub fn find_chain(sensors: SensorCount, length: Size, budget: Size, width: Size 
         :closed(twist) => return Attempt { outcome: :found(Chain { slots, length, twist }), steps }
         :out_of_steps if steps == budget => return Attempt { outcome: :out_of_budget, steps }
         :out_of_steps => is_settled = false
-        :dead_end => { _ = unused.remove(start, sensors) }
+        :dead_end => {
+          prove if width > 1 { is_necklace_ruled_out(plan, start) } by {
+            dead_start_is_ruled_out(plan, start, unused)
+          }
+
+          _ = unused.remove(start, sensors)
+        }
       }
     }
 
-    if is_settled { return Attempt { outcome: :no_chain, steps } }
+    if is_settled {
+      prove if width > 1 { has_no_wide_ring(sensors, sensors * length, width) } by {
+        no_start_means_no_ring(plan)
+      }
+
+      return Attempt { outcome: :no_chain, steps }
+    }
+
     turn *= 2
   }
 }

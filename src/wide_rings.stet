@@ -1,8 +1,8 @@
 // What it means to say that no ring has stripes that wide, and the ways to show it. None of this is
 // in the built program.
+import ./cells { CellCount }
 import ./counting { is_working_ring }
 import ./laps { Lap, is_lap, is_wide_ring, lap_from }
-import ./necklaces { max_usable }
 import ./readings { Reading, SensorCount }
 import ./ring { Ring }
 import ./stripes { are_at_least }
@@ -10,6 +10,8 @@ import ./windows { Plan }
 
 // Every way of painting this many cells that works has a stripe that's narrower than this.
 pub spec fn has_no_wide_ring(sensors: SensorCount, directions: Int, width: Int) -> Bool {
+  opaque
+
   every paint: List<Bool> {
     every readings: List<Reading> {
       if paint.size == directions and is_working_ring(sensors, paint, readings) {
@@ -28,8 +30,8 @@ pub proof fn checked_ring_counts(checked: Ring) {
 }
 
 // A ring has a stripe for each move of a lap, so on average they're as wide as it has sensors.
-pub proof fn none_wider_than_sensors(sensors: SensorCount, directions: Int, width: Int) {
-  require 0 < directions <= sensors * max_usable, directions % sensors == 0, width > sensors
+pub proof fn none_wider_than_sensors(sensors: SensorCount, directions: CellCount, width: Int) {
+  require directions > 0, directions % sensors == 0, width > sensors
   claim has_no_wide_ring(sensors, directions, width)
 
   spec plan = Plan { sensors, length: directions / sensors, width: sensors + 1 }

@@ -13,8 +13,10 @@ fn run_wide_from(
 ) -> (Progress, Size) {
   claim take_step.calls.size <= allowed
   claim take_step.calls.size <= allowed - result.1
+  claim result.1 <= allowed
   claim if result.0 is :out_of_steps { result.1 == 0 }
   claim if result.0 is :dead_end { is_dead_start(plan, start, unused) }
+  claim terminates
 
   end = rotate(start, plan.sensors)
   tip = Tip { position: 0, reading: start, windows: Windows(plan) }
@@ -37,6 +39,7 @@ fn extend(
   require tip.position < plan.length
   claim take_step.calls.size <= allowed
   claim take_step.calls.size <= allowed - result.1
+  claim result.1 <= allowed
   claim if result.0 is :out_of_steps { result.1 == 0 }
   claim if result.0 is :dead_end {
     every lap: Lap { not goes_on(plan, lap, tip, end, unused) }
@@ -70,6 +73,7 @@ fn extend(
   }
 
   while free.best_move(tip.reading, plan.sensors, untried) is some(sensor) {
+    invariant steps_left < allowed
     invariant take_step.calls.size <= allowed - steps_left
     invariant every lap: Lap {
       if goes_on(plan, lap, tip, end, unused) { has_bit(untried, lap.moves[tip.position]) }

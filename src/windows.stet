@@ -5,14 +5,14 @@
 // the next one away in its own stretch, and near the chain's ends also in the stretches beside it.
 part windows_proofs
 
+import ./cells { CellCount }
 import ./laps { Lap, are_spaced, is_path, is_spaced }
-import ./necklaces { max_usable }
 import ./pool { Moves }
 import ./readings { Reading, SensorCount, flip, max_sensors }
 
 // A chain makes `length` moves, and its ring's stripes have to be at least `width` cells wide.
-pub data Plan { sensors: SensorCount, length: Size, width: Size }
-  where 0 < length <= max_usable and width > 0
+pub data Plan { sensors: SensorCount, length: CellCount, width: Size }
+  where length > 0 and width > 0
 
 // Sensor s may make the moves from `earliest[s]` to `latest[s]`, which are numbered from 0.
 pub type Windows { earliest: [Int; max_sensors], latest: [Int; max_sensors] }
