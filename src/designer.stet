@@ -6,6 +6,7 @@ import ./readings { SensorCount, max_sensors, rotate }
 import ./ring { Ring }
 import ./search { Chain }
 import ./stripes
+import ./wide_rings { has_no_wide_ring }
 
 // `wider` is only given if the widest ring was asked for.
 pub data Design { ring: Ring, steps: Size, wider: Wider? = none }
@@ -41,6 +42,20 @@ pub fn design(
   claim if fails NoDesign.impossible(_) { counting.has_no_ring(sensors, directions) }
   claim (fails NoDesign.impossible(_)) == (counting.obstacle(sensors, directions) is not none)
   claim if fails NoDesign.impossible(reason) { counting.obstacle(sensors, directions) == reason }
+
+  // It only says that no ring is that wide, or that none is wider, if that's true.
+  claim if fails NoDesign.too_wide {
+    wanted is :at_least(cells) and has_no_wide_ring(sensors, directions, cells.value())
+  }
+
+  claim if succeeds and result.wider is some(:ruled_out) {
+    has_no_wide_ring(sensors, directions, stripes.narrowest(result.ring.cells) + 1)
+  }
+
+  // More cells than there are sensors are refused without a search.
+  claim if wanted is :at_least(cells) and cells.value() > sensors {
+    (fails NoDesign.too_wide or fails NoDesign.impossible(_)) and not search.find_chain called
+  }
 
   // It keeps to the budget, and gives up just when the search has spent all of that.
   claim search.take_step.calls.size <= budget
@@ -83,8 +98,13 @@ fn wide_design(
   budget: Size,
   cells: big.Nat,
 ) -> Design {
-  // A ring has as many stripes as there are cells between two sensors, so their average width is
-  // the number of sensors.
+  require directions > 0, directions % sensors == 0
+  claim if fails NoDesign.too_wide { has_no_wide_ring(sensors, directions, cells.value()) }
+
+  prove if cells.value() > sensors { has_no_wide_ring(sensors, directions, cells.value()) } by {
+    wide_rings.none_wider_than_sensors(sensors, directions, cells.value())
+  }
+
   width = cells.to_u64() else fail NoDesign.too_wide
   if width > sensors { fail NoDesign.too_wide }
 
@@ -101,10 +121,19 @@ fn wide_design(
 // Asks for one cell more than the best ring has, until there's no answer. The budget only decides
 // where that stops, so a larger one never gives a narrower ring.
 fn widest_design(sensors: SensorCount, directions: CellCount, budget: Size) -> Design {
+  require directions > 0, directions % sensors == 0
+
   var best = first_design(sensors, directions, budget)
   loop {
+    invariant best.ring.sensors == sensors and best.ring.cells.size == directions
+    invariant search.take_step.calls.size <= best.steps <= budget
+    invariant found_a_chain() and not ran_out()
+
     width = stripes.narrowest(best.ring.cells) + 1
-    if width > sensors { return Design { ..best, wider: :ruled_out } }
+    if width > sensors {
+      proof wide_rings.none_wider_than_sensors(sensors, directions, width)
+      return Design { ..best, wider: :ruled_out }
+    }
 
     match search_on(sensors, directions, width, best.steps, budget) {
       :found(wider) => best = wider

@@ -11,6 +11,8 @@ import ./lengths { Length }
 import ./readings { SensorCount, max_sensors }
 import ./report { StripeLine }
 import ./stripe_option { Stripe }
+import ./stripes
+import ./wide_rings { has_no_wide_ring }
 
 // A wrong command line exits with 2.
 const exit_impossible: u8 = 1
@@ -40,6 +42,10 @@ Options is cli.Cli {
 }
 
 fn Options.width(self) -> Width {
+  claim every width: Int {
+    @is_wide_enough(width) == not (result is :at_least(cells) and width < cells.value())
+  }
+
   match @stripe {
     none => :any_width
     some(:widest) => :widest
@@ -48,6 +54,18 @@ fn Options.width(self) -> Width {
       diameter = @diameter else panic("a length comes with a diameter")
       :at_least(lengths.cells_to_reach(length, @directions, diameter))
     }
+  }
+}
+
+// A stripe of this many cells is as wide as was asked.
+spec fn Options.is_wide_enough(self, width: Int) -> Bool {
+  match @stripe {
+    some(:cells(count)) => width >= count.value()
+    some(:length(length)) => {
+      @diameter is some(diameter)
+        and lengths.reaches(width, @directions, diameter, length.hundredths)
+    }
+    else => true
   }
 }
 
@@ -72,9 +90,22 @@ fn main() -> u8 {
       and design.ring.cells.size == asked.directions
   }
 
-  // It only exits with 1 if there's no ring.
+  // No stripe is narrower than was asked, and wider ones are only ruled out if no ring has them.
+  claim before report.write(design, _) {
+    width = stripes.narrowest(design.ring.cells)
+    last read_options returned asked
+      and asked.is_wide_enough(width)
+      and (design.wider is not some(:ruled_out)
+        or has_no_wide_ring(asked.sensors, asked.directions, width + 1))
+  }
+
+  // It only exits with 1 if there's no ring, or none whose stripes are as wide as was asked.
   claim if result == 1 {
-    any read_options returned asked { counting.has_no_ring(asked.sensors, asked.directions) }
+    any read_options returned asked {
+      counting.has_no_ring(asked.sensors, asked.directions)
+        or (asked.width() is :at_least(cells)
+          and has_no_wide_ring(asked.sensors, asked.directions, cells.value()))
+    }
   }
 
   // Giving up is never mistaken for there being no ring, or for success.

@@ -4,6 +4,7 @@ import ./cells { Cells }
 // Returns how many cells the narrowest stripe has. A ring of one color is one stripe.
 pub fn narrowest(cells: Cells) -> Size {
   claim are_at_least(cells.colors(), result)
+  claim if cells.size > 0 { result > 0 }
   claim result == cells.size or not are_at_least(cells.colors(), result + 1)
 
   spec paint = cells.colors()
