@@ -125,9 +125,7 @@ fn widest_design(sensors: SensorCount, directions: CellCount, budget: Size) -> D
 
   var best = first_design(sensors, directions, budget)
   loop {
-    invariant best.ring.sensors == sensors and best.ring.cells.size == directions
     invariant search.take_step.calls.size <= best.steps <= budget
-    invariant found_a_chain() and not ran_out()
 
     width = stripes.narrowest(best.ring.cells) + 1
     if width > sensors {

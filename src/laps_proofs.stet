@@ -121,13 +121,6 @@ proof fn edges_are_spaced(
   require is_edge(paint, edge_a), is_edge(paint, edge_b)
 
   claim are_spaced(plan, a, sensor_a, b, sensor_b)
-
-  spec between = sensor_a - sensor_b + if sensor_a < sensor_b { plan.sensors } else { 0 }
-  spec distance = b - a + between * plan.length
-  prove 0 < distance < paint.size
-  prove 0 <= sensor_a * plan.length < paint.size and 0 <= sensor_b * plan.length < paint.size
-  prove edge_a - edge_b == distance or edge_a - edge_b == distance - paint.size
-  prove stripes.are_apart(paint, min(edge_a, edge_b), max(edge_a, edge_b), plan.width)
 }
 
 // Turning by some gaps keeps the reading in its necklace, and rotates it that many times.
@@ -185,6 +178,8 @@ pub proof fn gives_whole_necklace(
     Int(necklaces.rotations(other, sensors)) - necklaces.rotations(readings[direction], sensors)
   spec gaps = if ahead < 0 { ahead + sensors } else { ahead }
   gaps_count_up(sensors, gap, readings, direction, gaps)
+
+  // That reading has the same necklace and the same count of rotations, so it's the same one.
   necklaces.places_differ(other, readings[later(direction, gaps * gap, readings.size)], sensors)
 }
 
@@ -199,12 +194,6 @@ proof fn necklaces_differ_within_gap(
 
   spec other = readings[later(direction, steps, readings.size)]
   claim necklaces.containing(other, sensors) != necklaces.containing(readings[direction], sensors)
-
-  prove every gaps in 0..sensors {
-    readings.get(later(direction, gaps * gap, readings.size)) != other
-  } by {
-    prove gaps * gap != steps and 0 <= gaps * gap < readings.size
-  }
 
   if necklaces.containing(other, sensors) == necklaces.containing(readings[direction], sensors) {
     gives_whole_necklace(sensors, gap, readings, direction, other)

@@ -29,6 +29,7 @@ pub fn narrowest(cells: Cells) -> Size {
     if cells.is_painted(cell) == cells.is_painted(before) { continue }
 
     if edges is some(seen) {
+      // The nearest edges are the last one behind, and the first one around the circle.
       prove not are_apart(paint, seen.last, cell, cell - seen.last + 1)
       prove not are_apart(paint, seen.first, cell, seen.first + cells.size - cell + 1)
       width = min(width, min(cell - seen.last, seen.first + cells.size - cell))

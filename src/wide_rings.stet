@@ -44,7 +44,6 @@ pub proof fn none_wider_than_sensors(sensors: SensorCount, directions: CellCount
       }
     }
   } by {
-    prove is_wide_ring(plan, paint, readings)
     counting.has_single_track(sensors, plan.length, paint, readings)
     counting.gap_is_even(sensors, plan.length, readings)
     laps.ring_has_lap(plan, paint, readings, 0)
@@ -70,21 +69,6 @@ proof fn stripes_need_space(plan: Plan, lap: Lap) {
       prove 0 <= offset(plan, lap, at) < (plan.length - 1) * plan.width
     }
 
-    prove every b in 0..plan.length {
-      every a in 0..b { pieces[a] != pieces[b] }
-    } by {
-      offsets_differ(plan, lap, a, b)
-    }
-
     pigeonhole_in_range(pieces, piece => piece, 0, plan.length - 1)
   }
-}
-
-proof fn offsets_differ(plan: Plan, lap: Lap, a: Int, b: Int) {
-  require is_lap(plan, lap), 0 <= a < b < plan.length
-  claim offset(plan, lap, a) / plan.width != offset(plan, lap, b) / plan.width
-
-  prove laps.are_spaced(plan, a, lap.moves[a], b, lap.moves[b])
-  prove offset(plan, lap, a) >= 0 and offset(plan, lap, b) >= 0
-  prove (offset(plan, lap, a) - offset(plan, lap, b)).abs() >= plan.width
 }

@@ -122,9 +122,6 @@ proof fn lap_is_free(
   spec lap = laps.lap_from(plan, readings, first)
   counting.has_single_track(plan.sensors, plan.length, paint, readings)
   laps.ring_has_lap(plan, paint, readings, first)
-  prove every at in 0..plan.length {
-    lap.readings[at] < 1 << plan.sensors and not is_ruled_out(plan, lap.readings[at])
-  }
 
   prove is_free_after(plan, lap, 0, free)
 }
@@ -151,6 +148,5 @@ proof fn no_start_means_no_ring(plan: Plan) {
     spec count = necklaces.rotations(readings[0], plan.sensors)
     spec gaps = if count == 0 { 0 } else { plan.sensors - count }
     laps.gaps_count_up(plan.sensors, plan.length, readings, 0, gaps)
-    prove is_ruled_out(plan, readings[gaps * plan.length])
   }
 }

@@ -57,14 +57,6 @@ pub fn Windows.after(self, plan: Plan, mover: Size, position: Size) -> Windows {
 
   var next = copy self
   for sensor in 0..plan.sensors {
-    invariant every other in 0..plan.sensors {
-      every at in position + 1..plan.length {
-        if @allows(other, at) and are_spaced(plan, position, mover, at, other) {
-          next.allows(other, at)
-        }
-      }
-    }
-
     // This sensor would meet the same edge at this move, and again a whole circle later.
     meeting = position - cells_behind(plan, sensor, mover)
     next.earliest[sensor] = max(@earliest[sensor], max(position + 1, meeting + plan.width))

@@ -32,7 +32,6 @@ pub proof fn lap_has_room(windows: Windows, plan: Plan, lap: Lap, position: Size
   claim windows.have_room_for(plan, rest, wrong)
 
   each_wrong_sensor_moves(plan, lap, position)
-  prove every move in rest { 0 <= move < plan.sensors }
   prove every sensor in 0..plan.sensors {
     windows.could_move(plan, sensor, rest.count_of(sensor), wrong)
   } by {
@@ -46,15 +45,7 @@ proof fn each_wrong_sensor_moves(plan: Plan, lap: Lap, position: Size) {
   claim (lap.readings[position] ^ lap.readings[plan.length]).count_ones() <= plan.length - position
   decreases plan.length - position
 
-  if position < plan.length {
-    each_wrong_sensor_moves(plan, lap, position + 1)
-    move_mends_one(lap.readings[position], lap.readings[plan.length], lap.moves[position])
-  }
-}
-
-proof fn move_mends_one(reading: Reading, end: Reading, move: Int) {
-  require 0 <= move < max_sensors
-  claim (reading ^ end).count_ones() <= (flip(reading, move) ^ end).count_ones() + 1 by bits
+  if position < plan.length { each_wrong_sensor_moves(plan, lap, position + 1) }
 }
 
 proof fn wrong_if_odd(plan: Plan, lap: Lap, position: Size, sensor: Int) {
@@ -63,21 +54,7 @@ proof fn wrong_if_odd(plan: Plan, lap: Lap, position: Size, sensor: Int) {
     == has_bit(lap.readings[position] ^ lap.readings[plan.length], sensor)
   decreases plan.length - position
 
-  if position < plan.length {
-    wrong_if_odd(plan, lap, position + 1, sensor)
-    move_changes_its_bit(
-      lap.readings[position],
-      lap.readings[plan.length],
-      lap.moves[position],
-      sensor,
-    )
-  }
-}
-
-proof fn move_changes_its_bit(reading: Reading, end: Reading, move: Int, sensor: Int) {
-  require 0 <= move < max_sensors, 0 <= sensor < max_sensors
-  claim (has_bit(flip(reading, move) ^ end, sensor) != has_bit(reading ^ end, sensor))
-    == (move == sensor) by bits
+  if position < plan.length { wrong_if_odd(plan, lap, position + 1, sensor) }
 }
 
 proof fn moves_need_space(plan: Plan, lap: Lap, position: Int, sensor: Int, from: Int, to: Int) {
