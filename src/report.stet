@@ -72,9 +72,11 @@ spec fn is_in_table(direction: Int) -> Bool {
 }
 
 fn add_summary(edit out: Page, design: Design, stripe_line: StripeLine) {
-  // No stripe is narrower than the summary says.
+  // No stripe is narrower than the summary says, and one is that narrow.
   claim before add_narrowest_stripe(_, width, directions) {
-    stripes.are_at_least(design.ring.cells.colors(), width) and directions == design.ring.cells.size
+    stripes.are_at_least(design.ring.cells.colors(), width)
+      and width == stripes.narrowest(design.ring.cells)
+      and directions == design.ring.cells.size
   }
 
   out.add_number(design.ring.sensors)
