@@ -36,4 +36,4 @@ These slips were planted one at a time, and `stet prove` passed each.
 ### For the owner to decide
 - `2 4`, `6 60` and `8 240` get "no such ring exists", though each has a ring if its sensors are
   spaced evenly over half of the circle. All three were found and checked, and the first is `##..`.
-  The spec says "evenly around it", so the tool is unchanged. See the first question in NOTES.md.
+  The spec says "evenly around it", so the tool is unchanged. The owner has since agreed.
