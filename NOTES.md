@@ -1,5 +1,11 @@
 # Notes
 
+## Open question
+- Is refusing right when a ring is too small for whole millimeters? The ticket for `--tape` rounds
+  every mark, but on a small ring that breaks rules 1 to 4. Built from its rounded marks,
+  `9 360 --diameter 100` misreads 113 directions, and never gives 68 of its table's readings. The
+  rules come first, so the tool refuses. It could print finer marks there, if a tape can show them.
+
 ## Rules that must always hold
 1. Turning the ring one step changes exactly one sensor, including the step that completes the
    circle. So at a boundary I read one of the two directions beside it, and never a wild one.
@@ -14,6 +20,8 @@
    painted arc or a gap between arcs, including one that crosses 0.
 9. I'm only told that no ring is that wide, or that none is wider, when that's true.
 10. Rings with wide stripes keep all of these rules, and one budget covers the whole run.
+11. Every mark of `--tape` is within half a millimeter of its exact place.
+12. A design with `--tape` has the same ring, table and count of steps as the one without it.
 
 ## Other rules
 - Sensors are spaced evenly around the whole circle. Bunched ones aren't wanted, so rules 6 and 9
@@ -27,3 +35,9 @@
   settles every request.
 - Widths and lengths are plain digits, with a digit on each side of any point. So `+5`, `.5mm`,
   `4.500mm` and `--diameter 100mm` are wrong command lines.
+- `--tape` is refused just when the vane that's built from its marks would misread some direction,
+  with the wind at that direction's exact angle. A sensor that's right on an edge there counts as
+  misreading. No other ring is tried, by rule 12.
+- That refusal exits with 2, but it depends on the ring, so it comes after the search and all of the
+  other refusals. It names the diameter from which cells are over 2 mm, which is always enough. Some
+  smaller ones work too.
