@@ -1,9 +1,12 @@
-// Lengths in millimeters, along the circle that the sensors read. They're counted in hundredths.
+// Lengths in millimeters, along the circle that the sensors read. All but marks are in hundredths.
 import big { Integer }
 import ./cells { CellCount }
 
 // A length that the user gives.
 pub data Length { hundredths: Int } where 0 < hundredths <= 1_000_000
+
+// A place on a tape measure, in whole millimeters. The largest circle is 31415.93 long.
+pub type Mark = Int where 0 <= it <= 31_416
 
 pub const length_rule = "above 0 and at most 10000, with up to two decimals"
 
@@ -40,6 +43,14 @@ pub fn of_cells(count: CellCount, directions: CellCount, diameter: Length) -> Si
   claim not reaches(count, directions, diameter, result + 1)
 
   Size(pi_units * diameter.hundredths * count / (units_in_one * directions))
+}
+
+// Returns the mark that's nearest to `parts / whole` of the way around the circle.
+pub fn mark(parts: Int, whole: Int, diameter: Length) -> Mark {
+  require 0 <= parts < whole <= 8192
+
+  millimeter = 100 * units_in_one * whole
+  Mark((pi_units * diameter.hundredths * parts + millimeter / 2) / millimeter)
 }
 
 // Returns the fewest whole cells that reach this length.

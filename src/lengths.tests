@@ -1,3 +1,5 @@
+import math
+
 fn mm(text: Str) -> Length { Length.parse(text) else panic("it's a length") }
 
 expect mm("100").hundredths == 10_000
@@ -23,6 +25,23 @@ expect of_cells(1, 3960, mm("0.01")) == 0 and of_cells(4096, 4096, mm("10000")) 
 
 // These are 1146407.9999994 and 833719.0000023 hundredths, from fractions that are close to pi.
 expect of_cells(1, 1, mm("3649.13")) == 1_146_407 and of_cells(1, 1, mm("2653.81")) == 833_719
+
+// These are 235.619..., 78.539... and 209.439...
+expect mark(3, 4, mm("100")) == 236 and mark(1, 4, mm("100")) == 79 and mark(2, 3, mm("100")) == 209
+expect mark(0, 1, mm("10000")) == 0 and mark(8191, 8192, mm("10000")) == 31_412
+
+// This is 4457.471..., but its rounded angle of 51.429 degrees is at 4457.508...
+expect mark(1, 7, mm("9932")) == 4457
+
+// These are 177.49998... and 166.504...
+expect mark(1, 2, mm("113")) == 177 and mark(1, 2, mm("106")) == 167
+
+test "a mark is within half a millimeter of its place" (diameter: Length, a: u16, b: u16) {
+  whole = 1 + Int(a) % 8192
+  parts = Int(b) % whole
+  exact = math.pi * F64(diameter.hundredths * parts) / F64(100 * whole)
+  expect (F64(mark(parts, whole, diameter)) - exact).abs() <= 0.5
+}
 
 fn cells_for(length: Str, directions: Int, diameter: Str) -> Text {
   "{cells_to_reach(mm(length), directions, mm(diameter))}"
