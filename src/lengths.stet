@@ -53,6 +53,16 @@ pub fn mark(parts: Int, whole: Int, diameter: Length) -> Mark {
   Mark((pi_units * diameter.hundredths * parts + millimeter / 2) / millimeter)
 }
 
+// Returns whether a distance is more than `count` cells, and less than one cell more than that.
+// Both are negative for a distance that runs counterclockwise.
+pub fn is_just_over(millimeters: Int, count: Int, directions: CellCount, diameter: Length) -> Bool {
+  cell = pi_units * diameter.hundredths
+  count * cell < 100 * units_in_one * directions * millimeters < (count + 1) * cell
+}
+
+// Returns the least diameter, in whole millimeters, whose circle is longer than this.
+pub fn diameter_above(millimeters: Size) -> Size { Size(units_in_one * millimeters / pi_units + 1) }
+
 // Returns the fewest whole cells that reach this length.
 pub fn cells_to_reach(length: Length, directions: Int, diameter: Length) -> big.Nat {
   require directions > 0
