@@ -1,19 +1,21 @@
 // Painting and printing as they were before they were tuned. The real program has to print the same
 // text.
+import math
 import ./plain_search { Chain }
 import ./readings { SensorCount }
 
 const cells_per_row = 60
 
-pub fn describe(sensors: SensorCount, directions: Size) -> Text {
+// `tape` is the diameter in millimeters, if the marks are for a tape measure.
+pub fn describe(sensors: SensorCount, directions: Size, tape: F64? = none) -> Text {
   attempt = plain_search.find_chain(sensors, directions / sensors, 20_000)
   :found(chain) = attempt.outcome else panic("the request has a ring")
   cells = paint(chain, sensors, directions)
   sections = [
     summary(sensors, directions, attempt.steps),
     drawing(cells),
-    arcs_to_paint(cells),
-    sensor_angles(sensors),
+    arcs_to_paint(cells, tape),
+    sensor_places(sensors, tape),
     decoding_table(sensors, cells),
   ]
   sections.join("\n")
@@ -59,10 +61,10 @@ fn drawing(cells: [Bool]) -> Text {
 
 // A cell's edges are half a step to each side of its angle, so that a direction such as north is in
 // the middle of its reading, and not on a boundary.
-fn arcs_to_paint(cells: [Bool]) -> Text {
+fn arcs_to_paint(cells: [Bool], tape: F64?) -> Text {
   half_steps = 2 * cells.size
   var text = "ARCS TO PAINT\n"
-  text.add("Paint clockwise between these angles from the pointer. An arc may cross 0.\n")
+  text.add("Paint clockwise between these {unit(tape)} from the pointer. An arc may cross 0.\n")
   text.add("   from       to\n")
   for first, is_painted in cells {
     if not is_painted or cells[(first - 1).floor_mod(cells.size)] { continue }
@@ -70,17 +72,20 @@ fn arcs_to_paint(cells: [Bool]) -> Text {
     var last = first
     while cells[(last + 1) % cells.size] { last = (last + 1) % cells.size }
     from = (2 * first - 1).floor_mod(half_steps)
-    text.add("{degrees(from, half_steps)}  {degrees(2 * last + 1, half_steps)}\n")
+    text.add("{place(from, half_steps, tape)}  {place(2 * last + 1, half_steps, tape)}\n")
   }
 
   text
 }
 
-fn sensor_angles(sensors: SensorCount) -> Text {
+fn sensor_places(sensors: SensorCount, tape: F64?) -> Text {
   var text = "SENSORS\n"
-  text.add("Fix them to the mast, at these angles from north. A sensor reads 1 over paint.\n")
-  text.add("sensor  degrees\n")
-  for sensor in 0..sensors { text.add("{right(sensor, 6)}  {degrees(sensor, sensors)}\n") }
+  text.add("Fix them to the mast, at these {unit(tape)} from north. A sensor reads 1 over paint.\n")
+  text.add(if tape is none { "sensor  degrees\n" } else { "sensor       mm\n" })
+  for sensor in 0..sensors {
+    text.add("{right(sensor, 6)}  {place(sensor, sensors, tape)}\n")
+  }
+
   text
 }
 
@@ -107,6 +112,15 @@ fn decoding_table(sensors: SensorCount, cells: [Bool]) -> Text {
   }
 
   text
+}
+
+fn unit(tape: F64?) -> Str {
+  if tape is none { "angles" } else { "millimeters" }
+}
+
+fn place(parts: Int, whole: Int, tape: F64?) -> Text {
+  diameter = tape else return degrees(parts, whole)
+  (math.pi * diameter * F64(parts) / F64(whole)).to_fixed(0).pad_start(7)
 }
 
 // Writes a fraction of a full turn in degrees, seven characters wide. The narrowest cell is 0.09

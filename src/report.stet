@@ -6,22 +6,30 @@ import ./angles { Angle, is_between, is_in_cell, is_within_step }
 import ./arcs
 import ./cells { CellCount, Cells }
 import ./designer { Design }
-import ./lengths { Length }
+import ./lengths { Length, Mark }
 import ./page { Page }
 import ./readings { Reading, SensorCount, max_sensors }
 import ./ring { Ring, is_partly_bare, is_set, read }
 import ./spelling {
-  angle_text, decimals, degrees, four_digits, four_wide, six_cells, six_digits, spaces,
+  angle_text, decimals, degrees, four_digits, four_wide, mark_text, millimeters, six_cells,
+  six_digits, spaces,
 }
 import ./stripes
+import ./tape { Layout, Span }
 
 const cells_per_row = 60
 
 // What the summary says of the narrowest stripe.
 pub type StripeLine = left_out | shown(diameter: Length?)
 
-// Passes the text to `send`, a piece at a time.
-pub fn write<E>(design: Design, send: fn([u8]) fails E, stripe_line: StripeLine = :left_out) {
+// Passes the text to `send`, a piece at a time. A layout's marks take the place of the angles in
+// the lists of arcs and sensors.
+pub fn write<E>(
+  design: Design,
+  send: fn([u8]) fails E,
+  stripe_line: StripeLine = :left_out,
+  layout: Layout? = none,
+) {
   // Paint the listed arcs, and mount a sensor at its listed angle. It then reads what a row of the
   // table says, in any wind that's of that row's direction and not on a boundary.
   claim before add_table_row(_, _, reading, direction) {
@@ -51,14 +59,20 @@ pub fn write<E>(design: Design, send: fn([u8]) fails E, stripe_line: StripeLine 
   var out = Page()
   add_summary(edit out, design, stripe_line)
   add_drawing(edit out, design.ring.cells, send)
-  proof is_partly_bare(design.ring)
-  add_arcs_to_paint(edit out, design.ring.cells, send)
-  prove every at in 0..angles.full_turn {
-    not has_color(design.ring.cells, at, not is_in_listed_arc(at))
+  if layout is some(marks) {
+    add_arc_marks(edit out, marks.arcs, send)
+    add_sensor_marks(edit out, marks.sensors, send)
+  } else {
+    proof is_partly_bare(design.ring)
+    add_arcs_to_paint(edit out, design.ring.cells, send)
+    prove every at in 0..angles.full_turn {
+      not has_color(design.ring.cells, at, not is_in_listed_arc(at))
+    }
+
+    add_sensor_angles(edit out, design.ring.sensors, send)
+    proof sensors_are_over_cells(design.ring)
   }
 
-  add_sensor_angles(edit out, design.ring.sensors, send)
-  proof sensors_are_over_cells(design.ring)
   add_decoding_table(edit out, design.ring, send)
   out.finish(send)
 }
@@ -225,6 +239,44 @@ inline fn add_sensor(edit out: Page, sensor: Size, angle: Angle) {
   out.add_chars(spaces, 2)
   out.add_chars(four_wide(sensor), 6)
   out.add_chars(degrees(angle, '\n'), 8)
+}
+
+fn add_arc_marks<E>(edit out: Page, spans: [Span], send: fn([u8]) fails E) {
+  out.add("\nARCS TO PAINT\n")
+  out.add("Paint clockwise between these millimeters from the pointer. An arc may cross 0.\n")
+  out.add("   from       to\n")
+  for span in spans {
+    add_span(edit out, span)
+    out.make_room(send)
+  }
+}
+
+fn add_span(edit out: Page, span: Span) {
+  claim out.unsent()
+    == (old out).unsent() + mark_text(span.from) + "  ".bytes + mark_text(span.to) + ['\n']
+
+  out.add_chars(millimeters(span.from, ' '), 8)
+  out.add_chars(' ', 1)
+  out.add_chars(millimeters(span.to, '\n'), 8)
+}
+
+fn add_sensor_marks<E>(edit out: Page, marks: [Mark], send: fn([u8]) fails E) {
+  out.add("\nSENSORS\n")
+  out.add("Fix them to the mast, at these millimeters from north. A sensor reads 1 over paint.\n")
+  out.add("sensor       mm\n")
+  for sensor, mark in marks {
+    add_sensor_mark(edit out, sensor, mark)
+    out.make_room(send)
+  }
+}
+
+fn add_sensor_mark(edit out: Page, sensor: Size, mark: Mark) {
+  claim out.unsent()
+    == (old out).unsent() + "  ".bytes + four_digits(sensor) + "  ".bytes + mark_text(mark) + ['\n']
+
+  out.add_chars(spaces, 2)
+  out.add_chars(four_wide(sensor), 6)
+  out.add_chars(millimeters(mark, '\n'), 8)
 }
 
 simd fn add_decoding_table<E>(edit out: Page, ring: Ring, send: fn([u8]) fails E) {

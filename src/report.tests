@@ -5,9 +5,9 @@ import ./model
 import ./necklaces
 import ./plain_report
 
-fn describe(design: Design) -> Text {
+fn describe(design: Design, layout: Layout? = none) -> Text {
   var printed = List<u8>()
-  write(design, piece => printed.extend(piece))
+  write(design, piece => printed.extend(piece), :left_out, layout)
   printed.into_text() else panic("it's ASCII")
 }
 
@@ -127,6 +127,17 @@ test "every design is printed just as the plain version prints it" {
   set_time_limit(120s)
   with_printed_designs((printed, sensors, directions) => {
     expect printed == plain_report.describe(sensors, directions)
+  })
+}
+
+test "every design is printed for a tape just as the plain version prints it" {
+  set_time_limit(120s)
+  hundredths = each(252_345, 1_000_000)
+  with_printed_designs((_, sensors, directions) => {
+    design = designer.design(sensors, directions, 20_000)
+    layout = tape.lay_out(design.ring, Length { hundredths }) else panic("the ring is large")
+    expect describe(design, layout)
+      == plain_report.describe(sensors, directions, F64(hundredths) / 100.0)
   })
 }
 

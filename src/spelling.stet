@@ -1,5 +1,6 @@
 // Spells numbers and bits from tables, up to eight characters at a time.
 import ./angles { Angle }
+import ./lengths { Mark }
 import ./page { Chars, chars }
 
 // Spells a number in the first four characters, and pads it with spaces on both sides.
@@ -17,6 +18,16 @@ pub inline fn degrees(angle: Angle, after: u8) -> Chars {
   claim result.le_bytes() == angle_text(angle) + [after]
 
   Chars(three_wide[angle / 1000]) | (decimals(angle) << 24) | (Chars(after) << 56)
+}
+
+// Spells a mark as wide as an angle, and then one more character.
+pub fn millimeters(mark: Mark, after: u8) -> Chars {
+  claim result.le_bytes() == mark_text(mark) + [after]
+
+  (thousands, rest) = (mark / 1000, three_wide[mark % 1000])
+  lead = if thousands == 0 { u32(spaces >> 40) } else { three_wide[thousands] }
+  digits = if thousands == 0 { rest } else { rest | zero_fill }
+  ' ' | (Chars(lead) << 8) | (Chars(digits) << 32) | (Chars(after) << 56)
 }
 
 // The decimal point, and the three places after it.
@@ -46,6 +57,13 @@ pub spec fn angle_text(angle: u32) -> [u8] {
   whole = angle / 1000
   [leading_digit(whole, 100), leading_digit(whole, 10), digit(whole, 1)]
     + ['.', digit(angle, 100), digit(angle, 10), digit(angle, 1)]
+}
+
+pub spec fn mark_text(mark: Int) -> [u8] {
+  "  ".bytes
+    + [leading_digit(mark, 10_000)]
+    + [leading_digit(mark, 1000)]
+    + [leading_digit(mark, 100), leading_digit(mark, 10), digit(mark, 1)]
 }
 
 pub spec fn four_digits(number: Int) -> [u8] {
@@ -107,4 +125,5 @@ fn draw_six(bits: Int) -> Text {
 expect degrees(angles.of_fraction(0, 1), ' ') == chars("  0.000 ")
 expect degrees(angles.of_fraction(1, 7), ' ') == chars(" 51.429 ")
 expect degrees(angles.of_fraction(7919, 7920), '\n') == chars("359.955\n")
+expect millimeters(0, ' ') == chars("      0 ") and millimeters(31_016, '\n') == chars("  31016\n")
 expect four_wide(7) == chars("   7    ") and four_wide(3007) == chars("3007    ")
