@@ -1,10 +1,11 @@
-// weathervane SENSORS DIRECTIONS [--budget STEPS] [--diameter MM] [--stripe WIDTH]
+// weathervane SENSORS DIRECTIONS [--budget STEPS] [--diameter MM] [--stripe WIDTH] [--tape]
 //
 // Designs one painted ring and its sensor positions, so that only one sensor changes at each step.
 import big
 import cli
 import io
 import system { Env }
+import ./cells { CellCount }
 import ./counting { Obstacle }
 import ./designer { NoDesign, Width }
 import ./lengths { Length }
@@ -12,10 +13,12 @@ import ./readings { SensorCount, max_sensors }
 import ./report { StripeLine }
 import ./stripe_option { Stripe }
 import ./stripes
+import ./tape { Layout }
 import ./wide_rings { has_no_wide_ring }
 
 // A wrong command line exits with 2.
 const exit_impossible: u8 = 1
+const exit_too_small: u8 = 2  // The diameter is wrong for --tape, though only the ring shows that.
 const exit_gave_up: u8 = 3
 const exit_output_lost: u8 = 4
 const exit_reader_gone: u8 = 141  // A shell gives this for any tool that a closed pipe ends.
@@ -27,9 +30,11 @@ data Options {
   budget: Size = 10_000_000,   // give up after this many search steps
   diameter: Length? = none,    // of the circle that the sensors read, in millimeters
   stripe: Stripe? = none,      // the least width of a stripe: 5 (cells), 4.5mm or widest
+  tape: Bool = false,          // give the arcs and sensors in whole millimeters (needs --diameter)
 }
   where stripe is not some(:length(_)) or diameter is not none,
-    "a stripe in millimeters needs --diameter"
+    "a stripe in millimeters needs --diameter",
+    not tape or diameter is not none, "--tape needs --diameter"
 
 type DirectionCount = Int where it >= 1
 
@@ -38,7 +43,8 @@ Options is cli.Cli {
   directions as "DIRECTIONS",
   budget as "--budget STEPS",
   diameter as "--diameter MM",
-  stripe as "--stripe WIDTH"
+  stripe as "--stripe WIDTH",
+  tape as "--tape"
 }
 
 fn Options.width(self) -> Width {
@@ -131,7 +137,14 @@ fn main() -> u8 {
     return report_no_design(options, e)
   }
 
-  report.write(design, print, options.stripe_line()) catch e {
+  var layout: Layout? = none
+  if options.tape {
+    diameter = options.diameter else panic("a tape comes with a diameter")
+    layout = tape.lay_out(design.ring, diameter)
+    if layout is none { return report_too_small(design.ring.cells.size) }
+  }
+
+  report.write(design, print, options.stripe_line(), layout) catch e {
     // It's no error to stop reading, as `| head` does, so that needs no message.
     if e.reason is :closed { return exit_reader_gone }
     return report_error(exit_output_lost, "the output is incomplete: {e}")
@@ -184,6 +197,12 @@ fn report_no_design(options: Options, reason: NoDesign) -> u8 {
       )
     }
   }
+}
+
+fn report_too_small(directions: CellCount) -> u8 {
+  why = "marked in whole millimeters, it would misread some directions"
+  hint = "Any --diameter from {tape.ample_diameter(directions)} works, or leave out --tape."
+  report_error(exit_too_small, "this ring is too small for --tape: {why}. {hint}")
 }
 
 fn describe(wanted: Width) -> Text {

@@ -181,6 +181,84 @@ test "rounds the degrees to the nearest, and the millimeters down" with scenario
   })
 }
 
+const three_marks = """
+  ARCS TO PAINT
+  Paint clockwise between these millimeters from the pointer. An arc may cross 0.
+     from       to
+      236       79
+
+  SENSORS
+  Fix them to the mast, at these millimeters from north. A sensor reads 1 over paint.
+  sensor       mm
+       0        0
+       1      105
+       2      209
+  """
+
+fn sections(printed: Str) -> List<Str> { printed.split_text("\n\n").list() }
+
+test "a tape gives the arcs and the sensors in millimeters" with scenarios {
+  with_tool(() => {
+    plain = run_command("3 6 --diameter 100").stdout
+    stdout = plain.replace(sections(plain)[2..4].join("\n\n"), three_marks)
+    expect run_command("3 6 --diameter 100 --tape") == CommandResult { stdout }
+  })
+}
+
+table Taped    | arguments: Str                                         | arcs: Str                  | sensors: Str {
+  compass      | "8 16 --diameter 125 --tape"                           | "356 37"                   | "0 49 98 147 196 245 295 344"
+  five_sensors | "5 30 --tape --diameter 160"                           | "142 193, 327 377, 411 59" | "0 101 201 302 402"
+  near_a_half  | "7 14 --diameter 9932 --tape"                          | "27859 3343"               | "0 4457 8915 13372 17830 22287 26745"
+  widest       | "8 32 --stripe widest --diameter 105 --tape"           | "98 160, 294 26"           | "0 41 82 124 165 206 247 289"
+  wide_enough  | "12 72 --diameter 219 --tape --stripe 60mm"            | "81 148, 215 282, 635 14"  | "0 57 115 172 229 287 344 401 459 516 573 631"
+  cut_short    | "3 6 --stripe widest --budget 2 --diameter 100 --tape" | "236 79"                   | "0 105 209"
+}
+
+test "a tape changes the marks, and nothing else" with scenarios {
+  taped = each(Taped.all)
+  with_tool(() => {
+    printed = run_command(taped.arguments)
+    expect printed.exit_code == 0 and printed.stderr == ""
+
+    plain = run_command(taped.arguments.replace(" --tape", ""))
+    [summary, drawing, arcs, sensors, table] = sections(printed.stdout) else panic("it has five")
+    expect [summary, drawing] == sections(plain.stdout)[..2] and table == sections(plain.stdout)[4]
+    expect arcs.lines()[3..].map(row => row.words().list().join(" ")).join(", ") == taped.arcs
+    expect sensors.lines()[3..].map(row => row.cut_last(' ').1 else "").join(" ") == taped.sensors
+  })
+}
+
+test "refuses a tape for a ring that would misread, and names a diameter that works"
+    with scenarios {
+  stderr = "weathervane: this ring is too small for --tape: marked in whole millimeters, it would "
+    + "misread some directions. Any --diameter from 230 works, or leave out --tape.\n"
+  with_tool(() => {
+    expect run_command("9 360 --diameter 100 --tape") == CommandResult { exit_code: 2, stderr }
+    expect run_command("9 360 --diameter 230 --tape").exit_code == 0
+    expect run_command("9 360 --diameter 219 --tape").exit_code == 0
+  })
+}
+
+test "a tape changes no other refusal, however small the ring is" with scenarios {
+  (arguments, exit_code) = each(
+    ("9 16 --diameter 100", 1),
+    ("6 36 --diameter 1 --stripe 4", 1),
+    ("9 360 --diameter 1000 --budget 10", 3),
+    ("9 360 --diameter 1 --budget 10", 3),
+  )
+  with_tool(() => {
+    refused = run_command("{arguments} --tape")
+    expect refused.exit_code == exit_code and refused == run_command(arguments)
+  })
+}
+
+test "a tape needs a diameter, even if counting would refuse the request" with scenarios {
+  stderr = "weathervane: --tape needs --diameter (see --help)\n"
+  with_tool(() => {
+    expect run_command("{each(8, 9)} 16 --tape") == CommandResult { exit_code: 2, stderr }
+  })
+}
+
 table Refusal | arguments: Str                       | message: Str {
   uneven      | "9 16"                               | "with 9 evenly spaced sensors, the number of directions has to be a multiple of 18. Numbers of sensors that give 16: 8."
   too_many    | "6 360"                              | "with 6 evenly spaced sensors, there can be at most 48 directions. Numbers of sensors that give 360: 9, 10, 12."

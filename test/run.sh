@@ -26,6 +26,14 @@ expect_text out '     8  320.000'
 expect_exit 0 "$PROGRAM" 12 3960
 [ "$(grep -cE '^[01]{12} ' out)" = 3960 ]
 
+# The largest design on the largest circle has the longest marks.
+expect_exit 0 "$PROGRAM" 12 3960 --diameter 10000 --tape
+expect_text out '    11    28798'
+[ "$(grep -cE '^ +[0-9]+ +[0-9]+$' out)" = $((165 + 12)) ]
+
+expect_exit 2 "$PROGRAM" 12 3960 --diameter 1000 --tape
+expect_text err 'Any --diameter from 2522 works'
+
 expect_exit 1 "$PROGRAM" 9 100
 expect_text err 'no such ring exists'
 
@@ -42,3 +50,4 @@ expect_text code 141
 
 expect_exit 0 "$PROGRAM" --help
 expect_text out usage
+expect_text out --tape
