@@ -48,9 +48,32 @@ pub fn of_cells(count: CellCount, directions: CellCount, diameter: Length) -> Si
 // Returns the mark that's nearest to `parts / whole` of the way around the circle.
 pub fn mark(parts: Int, whole: Int, diameter: Length) -> Mark {
   require 0 <= parts < whole <= 8192
+  claim is_nearest_mark(result, parts, whole, diameter)
 
   millimeter = 100 * units_in_one * whole
-  Mark((pi_units * diameter.hundredths * parts + millimeter / 2) / millimeter)
+  nearest = (pi_units * diameter.hundredths * parts + millimeter / 2) / millimeter
+  proof no_fraction_is_so_close((2 * nearest + 1) * 100 * whole, 2 * diameter.hundredths * parts)
+  Mark(nearest)
+}
+
+// The mark is within half a millimeter of its place, whatever the rest of pi's decimals are.
+pub spec fn is_nearest_mark(mark: Int, parts: Int, whole: Int, diameter: Length) -> Bool {
+  (2 * mark - 1) * 100 * whole * units_in_one <= 2 * pi_units * diameter.hundredths * parts
+    and 2 * (pi_units + 1) * diameter.hundredths * parts
+      <= (2 * mark + 1) * 100 * whole * units_in_one
+}
+
+// No fraction with a bottom this small lies between pi's 24 decimals and the next such number.
+proof fn no_fraction_is_so_close(top: Int, bottom: Int) {
+  require 0 <= bottom <= 1_000_000_000_000, pi_units * bottom < units_in_one * top
+  claim (pi_units + 1) * bottom <= units_in_one * top
+
+  // These two fractions are on either side of both, and any between them has a larger bottom.
+  spec above_lower = 574_364_584_667 * top - 1_804_419_559_672 * bottom
+  spec below_upper = 1_783_366_216_531 * bottom - 567_663_097_408 * top
+  prove bottom == 567_663_097_408 * above_lower + 574_364_584_667 * below_upper
+  prove above_lower >= 1
+  prove below_upper <= 0
 }
 
 // Returns whether a distance is more than `count` cells, and less than one cell more than that.
