@@ -25,9 +25,11 @@ pub fn millimeters(mark: Mark, after: u8) -> Chars {
   claim result.le_bytes() == mark_text(mark) + [after]
 
   (thousands, rest) = (mark / 1000, three_wide[mark % 1000])
-  lead = if thousands == 0 { u32(spaces >> 40) } else { three_wide[thousands] }
-  digits = if thousands == 0 { rest } else { rest | zero_fill }
-  ' ' | (Chars(lead) << 8) | (Chars(digits) << 32) | (Chars(after) << 56)
+  head = if thousands == 0 { u32(spaces >> 32) } else { ' ' | (three_wide[thousands] << 8) }
+  tail = if thousands == 0 { rest } else { rest | zero_fill }
+  prove head.le_bytes() == [' ', ' ', leading_digit(mark, 10_000), leading_digit(mark, 1000)]
+  prove tail.le_bytes() == [leading_digit(mark, 100), leading_digit(mark, 10), digit(mark, 1), 0]
+  Chars(head) | (Chars(tail) << 32) | (Chars(after) << 56)
 }
 
 // The decimal point, and the three places after it.
@@ -60,10 +62,7 @@ pub spec fn angle_text(angle: u32) -> [u8] {
 }
 
 pub spec fn mark_text(mark: Int) -> [u8] {
-  "  ".bytes
-    + [leading_digit(mark, 10_000)]
-    + [leading_digit(mark, 1000)]
-    + [leading_digit(mark, 100), leading_digit(mark, 10), digit(mark, 1)]
+  [' ', ' ', leading_digit(mark, 10_000)] + four_digits(mark)
 }
 
 pub spec fn four_digits(number: Int) -> [u8] {
