@@ -79,8 +79,23 @@ proof fn no_fraction_is_so_close(top: Int, bottom: Int) {
 // Returns whether a distance is more than `count` cells, and less than one cell more than that.
 // Both are negative for a distance that runs counterclockwise.
 pub fn is_just_over(millimeters: Int, count: Int, directions: CellCount, diameter: Length) -> Bool {
+  claim result == is_past_cells(millimeters, count, directions, diameter)
+
   cell = pi_units * diameter.hundredths
   count * cell < 100 * units_in_one * directions * millimeters < (count + 1) * cell
+}
+
+pub spec fn is_past_cells(millimeters: Int, count: Int, directions: Int, diameter: Length) -> Bool {
+  count * cell_grains(diameter)
+    < grains(millimeters, directions)
+    < (count + 1) * cell_grains(diameter)
+}
+
+// Claims count distances in grains, of which both a cell and a millimeter have a whole number.
+pub spec fn cell_grains(diameter: Length) -> Int { pi_units * diameter.hundredths }
+
+pub spec fn grains(millimeters: Int, directions: Int) -> Int {
+  100 * units_in_one * directions * millimeters
 }
 
 // Returns the least diameter, in whole millimeters, whose circle is longer than this.

@@ -1,34 +1,96 @@
 // Lays a ring out with a tape measure, which shows whole millimeters.
-import ./arcs
-import ./cells { CellCount }
-import ./lengths { Length, Mark }
-import ./ring { Ring }
+part tape_proofs
+
+import ./arcs { Arc }
+import ./cells { CellCount, Cells }
+import ./lengths { Length, Mark, cell_grains, grains, is_nearest_mark }
+import ./ring { Ring, is_partly_bare, sees_paint }
 
 // Arcs are measured from the pointer, and sensors from north.
 pub type Layout { pub readonly arcs: List<Span>, pub readonly sensors: List<Mark> }
 
-// The paint runs clockwise from one mark to the other.
-pub data Span { from: Mark, to: Mark }
+// The paint runs clockwise from one mark to the other, over the cells of `arc`.
+pub data Span { arc: Arc, from: Mark, to: Mark }
+
+// The layout has each of the ring's sensors and arcs, within half a millimeter of its exact place.
+pub spec fn Layout.is_accurate(self, ring: Ring, diameter: Length) -> Bool {
+  @sensors.size == ring.sensors
+    and (every sensor, mark in @sensors { is_nearest_mark(mark, sensor, ring.sensors, diameter) })
+    and (every span in @arcs { span.is_accurate(ring.cells, diameter) })
+    and every cell in 0..ring.cells.size {
+      if ring.cells.is_painted(cell) {
+        any span in @arcs { arcs.covers(span.arc, cell) }
+      }
+    }
+}
+
+// Build a vane from the marks. In each direction, a sensor reads what it would on the exact ring.
+// On the way to the next direction, it reads what it would in one of the two.
+pub spec fn Layout.reads_as(self, ring: Ring, diameter: Length) -> Bool {
+  every sensor in 0..@sensors.size {
+    every direction in 0..ring.cells.size {
+      every past in 0..cell_grains(diameter) {
+        @reads_right(ring, diameter, sensor, direction, past)
+      }
+    }
+  }
+}
+
+// The wind is `past` grains clockwise of this direction.
+spec fn Layout.reads_right(
+  self,
+  ring: Ring,
+  diameter: Length,
+  sensor: Int,
+  direction: Int,
+  past: Int,
+) -> Bool {
+  steps = ring.cells.size
+  at = grains(@sensors.get(sensor) else 0, steps) - direction * cell_grains(diameter) - past
+  seen = any span in @arcs { span.has(at, steps, diameter) }
+  seen == sees_paint(ring.sensors, ring.cells, direction, sensor)
+    or (past > 0 and seen == sees_paint(ring.sensors, ring.cells, direction + 1, sensor))
+}
 
 // Returns none if the vane that's built from the rounded marks would misread a direction.
 pub fn lay_out(ring: Ring, diameter: Length) -> Layout? {
+  claim if result is some(layout) { layout.is_accurate(ring, diameter) }
+  claim if result is some(layout) { layout.reads_as(ring, diameter) }
+
   steps = ring.cells.size
   sensors = List.filled_by(ring.sensors, sensor => lengths.mark(sensor, ring.sensors, diameter))
+  proof is_partly_bare(ring)
   var spans = List<Span>(), next = arcs.first_painted(ring.cells)
   while next is some(arc) {
+    invariant if next is some(coming) { arcs.is_whole_arc(coming, ring.cells) }
+    invariant every span in spans { span.is_accurate(ring.cells, diameter) }
+    invariant every span in spans { span.is_crossed_in_time(sensors, steps, diameter) }
+    invariant every cell in 0..steps {
+      if ring.cells.is_painted(cell) and not arcs.is_to_come(cell, next, ring.cells) {
+        any span in spans { arcs.covers(span.arc, cell) }
+      }
+    }
+
     before = if arc.first == 0 { steps - 1 } else { arc.first - 1 }
     from = try mark_edge(before, steps, sensors, diameter)
     to = try mark_edge(arc.last, steps, sensors, diameter)
-    spans.push(Span { from, to })
+    spans.push(Span { arc, from, to })
     next = arcs.next_painted(ring.cells, arc)
   }
 
-  Layout { arcs: spans, sensors }
+  layout = Layout { arcs: spans, sensors }
+  proof layout_reads_as_ring(layout, ring, diameter)
+  layout
 }
 
 // Marks the edge between this cell and the next. Each sensor has to cross it between the two
 // directions in which it reads those cells, and rounding moves both the edge and the sensor.
 fn mark_edge(cell: Size, steps: CellCount, sensors: [Mark], diameter: Length) -> Mark? {
+  claim if result is some(mark) {
+    is_nearest_mark(mark, 2 * cell + 1, 2 * steps, diameter)
+      and is_crossed_in_time(mark, cell, sensors, steps, diameter)
+  }
+
   edge = lengths.mark(2 * cell + 1, 2 * steps, diameter)
   for sensor, mounted in sensors {
     cells_apart = cell - sensor * (steps / sensors.size)

@@ -1,0 +1,163 @@
+// Why a vane that's built from a layout gives the same readings as the exact ring.
+part of tape
+
+spec fn cell_before(arc: Arc, steps: Int) -> Int {
+  if arc.first == 0 { steps - 1 } else { arc.first - 1 }
+}
+
+spec fn Span.is_accurate(self, cells: Cells, diameter: Length) -> Bool {
+  arcs.is_whole_arc(@arc, cells)
+    and is_nearest_mark(@from, 2 * cell_before(@arc, cells.size) + 1, 2 * cells.size, diameter)
+    and is_nearest_mark(@to, 2 * @arc.last + 1, 2 * cells.size, diameter)
+}
+
+// Going clockwise from the span's start, this many grains from the pointer come before its end.
+spec fn Span.has(self, at: Int, steps: Int, diameter: Length) -> Bool {
+  is_on_the_way(grains(@from, steps), at, grains(@to, steps), steps * cell_grains(diameter))
+}
+
+spec fn is_on_the_way(from: Int, at: Int, to: Int, circle: Int) -> Bool {
+  circle > 0 and (at - from).floor_mod(circle) < (to - from).floor_mod(circle)
+}
+
+spec fn is_crossed_in_time(
+  edge: Int,
+  cell: Int,
+  sensors: [Mark],
+  steps: Int,
+  diameter: Length,
+) -> Bool {
+  every sensor, mounted in sensors {
+    lengths.is_past_cells(edge - mounted, cell - sensor * (steps / sensors.size), steps, diameter)
+  }
+}
+
+spec fn Span.is_crossed_in_time(self, sensors: [Mark], steps: Int, diameter: Length) -> Bool {
+  is_crossed_in_time(@from, cell_before(@arc, steps), sensors, steps, diameter)
+    and is_crossed_in_time(@to, @arc.last, sensors, steps, diameter)
+}
+
+proof fn layout_reads_as_ring(layout: Layout, ring: Ring, diameter: Length) {
+  require layout.is_accurate(ring, diameter)
+  require every span in layout.arcs {
+    span.is_crossed_in_time(layout.sensors, ring.cells.size, diameter)
+  }
+
+  claim every sensor in 0..layout.sensors.size {
+    every direction in 0..ring.cells.size {
+      every past in 0..cell_grains(diameter) {
+        layout.reads_right(ring, diameter, sensor, direction, past)
+      }
+    }
+  } by {
+    sensor_reads_right(layout, ring, diameter, sensor, direction, past)
+  }
+}
+
+proof fn sensor_reads_right(
+  layout: Layout,
+  ring: Ring,
+  diameter: Length,
+  sensor: Int,
+  direction: Int,
+  past: Int,
+) {
+  require layout.is_accurate(ring, diameter)
+  require every span in layout.arcs {
+    span.is_crossed_in_time(layout.sensors, ring.cells.size, diameter)
+  }
+
+  require 0 <= sensor < layout.sensors.size, 0 <= direction < ring.cells.size
+  require 0 <= past < cell_grains(diameter)
+  claim layout.reads_right(ring, diameter, sensor, direction, past)
+
+  spec steps = ring.cells.size
+  spec home = sensor * (steps / ring.sensors)
+  spec here = (home - direction).floor_mod(steps)
+  spec next = (home - direction - 1).floor_mod(steps)
+  spec mounted = layout.sensors[sensor]
+  spec at = grains(mounted, steps) - direction * cell_grains(diameter) - past
+  prove every span in layout.arcs {
+    span.has(at, steps, diameter) == arcs.covers(span.arc, here)
+      or (past > 0 and span.has(at, steps, diameter) == arcs.covers(span.arc, next))
+  } by {
+    span_is_seen(span, steps, diameter, mounted, home, direction, past)
+  }
+
+  // Two arcs never touch, so if both cells are painted, one arc has them both.
+  prove every span in layout.arcs {
+    if arcs.covers(span.arc, here) and ring.cells.is_painted(next) { arcs.covers(span.arc, next) }
+  }
+}
+
+// A sensor that stands for the cell `home` is mounted at this mark.
+proof fn span_is_seen(
+  span: Span,
+  steps: Int,
+  diameter: Length,
+  mounted: Int,
+  home: Int,
+  direction: Int,
+  past: Int,
+) {
+  spec (before, last, cell) = (cell_before(span.arc, steps), span.arc.last, cell_grains(diameter))
+
+  require span.arc.first < steps, last < steps, before != last, 0 <= past < cell
+  require lengths.is_past_cells(span.from - mounted, before - home, steps, diameter)
+  require lengths.is_past_cells(span.to - mounted, last - home, steps, diameter)
+
+  spec at = grains(mounted, steps) - direction * cell - past
+  spec is_seen = span.has(at, steps, diameter)
+  claim is_seen == arcs.covers(span.arc, (home - direction).floor_mod(steps))
+    or (past > 0 and is_seen == arcs.covers(span.arc, (home - direction - 1).floor_mod(steps)))
+
+  spec (from, to) = (grains(span.from, steps), grains(span.to, steps))
+  spec from_extra = grains(span.from - mounted, steps) - (before - home) * cell
+  spec to_extra = grains(span.to - mounted, steps) - (last - home) * cell
+  spec into = home - direction - before
+  prove at - from == into * cell - from_extra - past
+  prove to - from == (last - before) * cell + to_extra - from_extra
+  cells_on_the_way(into, last - before, from_extra, to_extra, past, cell, steps)
+  cell_is_covered(span.arc, home - direction, steps)
+  cell_is_covered(span.arc, home - direction - 1, steps)
+}
+
+proof fn cell_is_covered(arc: Arc, cell: Int, steps: Int) {
+  spec before = cell_before(arc, steps)
+
+  require arc.first < steps, arc.last < steps, before != arc.last
+
+  claim arcs.covers(arc, cell.floor_mod(steps))
+    == (1 <= (cell - before).floor_mod(steps) <= (arc.last - before).floor_mod(steps))
+}
+
+proof fn cells_on_the_way(
+  into: Int,
+  length: Int,
+  from_extra: Int,
+  to_extra: Int,
+  past: Int,
+  cell: Int,
+  steps: Int,
+) {
+  require 0 < from_extra < cell, 0 < to_extra < cell, 0 <= past < cell
+  require -steps < length < steps, length != 0
+
+  spec is_seen = (into * cell - from_extra - past).floor_mod(steps * cell)
+    < (length * cell + to_extra - from_extra).floor_mod(steps * cell)
+  claim is_seen == (1 <= into.floor_mod(steps) <= length.floor_mod(steps))
+    or (past > 0 and is_seen == (1 <= (into - 1).floor_mod(steps) <= length.floor_mod(steps)))
+
+  around(into - 1, cell - from_extra - past, cell, steps)
+  around(into - 2, 2 * cell - from_extra - past, cell, steps)
+  around(length, to_extra - from_extra, cell, steps)
+  around(length - 1, cell + to_extra - from_extra, cell, steps)
+}
+
+// Whole circles drop out of a distance, and leave the part of a cell as it was.
+proof fn around(count: Int, rest: Int, cell: Int, steps: Int) {
+  require steps > 0
+  claim if 0 <= rest < cell {
+    (count * cell + rest).floor_mod(steps * cell) == count.floor_mod(steps) * cell + rest
+  }
+}
