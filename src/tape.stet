@@ -56,6 +56,7 @@ spec fn Layout.reads_right(
 pub fn lay_out(ring: Ring, diameter: Length) -> Layout? {
   claim if result is some(layout) { layout.is_accurate(ring, diameter) }
   claim if result is some(layout) { layout.reads_as(ring, diameter) }
+  claim if has_long_cells(ring.cells.size, diameter) { result is not none }
 
   steps = ring.cells.size
   sensors = List.filled_by(ring.sensors, sensor => lengths.mark(sensor, ring.sensors, diameter))
@@ -91,15 +92,30 @@ fn mark_edge(cell: Size, steps: CellCount, sensors: [Mark], diameter: Length) ->
       and is_crossed_in_time(mark, cell, sensors, steps, diameter)
   }
 
+  claim if has_long_cells(steps, diameter) and are_evenly_spaced(sensors, steps, diameter) {
+    result is not none
+  }
+
   edge = lengths.mark(2 * cell + 1, 2 * steps, diameter)
   for sensor, mounted in sensors {
     cells_apart = cell - sensor * (steps / sensors.size)
+    proof long_cells_absorb_rounding(edge, cell, mounted, sensor, sensors.size, steps, diameter)
     if not lengths.is_just_over(edge - mounted, cells_apart, steps, diameter) { return none }
   }
 
   edge
 }
 
-// From this many millimeters on, a cell is over 2 mm long. Rounding moves an edge and a sensor at
-// most 1 mm toward or away from each other, so every ring can then be laid out.
-pub fn ample_diameter(directions: CellCount) -> Size { lengths.diameter_above(2 * directions) }
+// Every ring can be laid out at a diameter of this many millimeters, or more.
+pub fn ample_diameter(directions: CellCount) -> Size {
+  claim every diameter: Length {
+    if diameter.hundredths >= 100 * result { has_long_cells(directions, diameter) }
+  }
+
+  lengths.diameter_above(2 * directions)
+}
+
+// A cell is over 2 mm long, so the 1 mm that rounding can add up to is less than half of one.
+pub spec fn has_long_cells(directions: Int, diameter: Length) -> Bool {
+  cell_grains(diameter) > grains(2, directions)
+}

@@ -161,3 +161,34 @@ proof fn around(count: Int, rest: Int, cell: Int, steps: Int) {
     (count * cell + rest).floor_mod(steps * cell) == count.floor_mod(steps) * cell + rest
   }
 }
+
+spec fn are_evenly_spaced(sensors: [Mark], steps: Int, diameter: Length) -> Bool {
+  sensors.size > 0
+    and steps % sensors.size == 0
+    and every sensor, mark in sensors { is_nearest_mark(mark, sensor, sensors.size, diameter) }
+}
+
+proof fn long_cells_absorb_rounding(
+  edge: Int,
+  cell: Size,
+  mounted: Int,
+  sensor: Size,
+  sensors: Size,
+  steps: Size,
+  diameter: Length,
+) {
+  require sensors > 0, steps > 0, is_nearest_mark(edge, 2 * cell + 1, 2 * steps, diameter)
+  claim if has_long_cells(steps, diameter)
+      and steps % sensors == 0
+      and is_nearest_mark(mounted, sensor, sensors, diameter) {
+    lengths.is_past_cells(edge - mounted, cell - sensor * (steps / sensors), steps, diameter)
+  }
+
+  spec gap = steps / sensors
+  spec error = 2 * (grains(mounted, sensors) - sensor * cell_grains(diameter))
+  if steps % sensors == 0 and is_nearest_mark(mounted, sensor, sensors, diameter) {
+    mul_monotonic(error, grains(1, sensors), gap)
+    mul_monotonic(-grains(1, sensors), error, gap)
+    prove error * gap == 2 * (grains(mounted, steps) - sensor * gap * cell_grains(diameter))
+  }
+}
