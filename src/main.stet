@@ -52,6 +52,8 @@ fn Options.width(self) -> Width {
     @is_wide_enough(width) == not (result is :at_least(cells) and width < cells.value())
   }
 
+  claim (result is :widest) == (@stripe is some(:widest))
+
   match @stripe {
     none => :any_width
     some(:widest) => :widest
@@ -103,6 +105,27 @@ fn main() -> u8 {
       and asked.is_wide_enough(width)
       and (design.wider is not some(:ruled_out)
         or has_no_wide_ring(asked.sensors, asked.directions, width + 1))
+  }
+
+  // A tape doesn't change the design. Its marks are that ring's, and give that ring's readings.
+  claim before report.write(design, _) { last designer.design returned found and design == found }
+  claim before report.write(design, _, _, layout) {
+    last read_options returned asked
+      and (layout is not none) == asked.tape
+      and if layout is some(marks) {
+        asked.diameter is some(diameter)
+          and marks.is_accurate(design.ring, diameter)
+          and marks.reads_as(design.ring, diameter)
+      }
+  }
+
+  // A ring is only too small for a tape, and only if its cells are 2 mm or less.
+  claim before report_too_small(directions) {
+    last read_options returned asked
+      and asked.tape
+      and directions == asked.directions
+      and asked.diameter is some(diameter)
+      and not tape.has_long_cells(directions, diameter)
   }
 
   // It only exits with 1 if there's no ring, or none whose stripes are as wide as was asked.

@@ -46,8 +46,29 @@ pub fn write<E>(
   claim before add_arc(_, _, _) { add_table_row never called }
   claim before add_sensor(_, _, _) { add_table_row never called }
   claim if succeeds {
-    add_sensor.calls.size == design.ring.sensors
+    add_sensor.calls.size == (if layout is none { design.ring.sensors } else { 0 })
       and every direction in 0..design.ring.cells.size { is_in_table(direction) }
+  }
+
+  // A layout's marks are each listed once, in order, and the table is still the ring's own.
+  claim if layout is not none { add_arc never called }
+  claim before add_span(_, span) {
+    layout is some(marks) and marks.arcs.get(add_span.calls.size) == span
+  }
+
+  claim before add_sensor_mark(_, sensor, mark) {
+    layout is some(marks)
+      and sensor == add_sensor_mark.calls.size
+      and marks.sensors.get(sensor) == mark
+  }
+
+  claim if succeeds and layout is some(marks) {
+    add_span.calls.size == marks.arcs.size and add_sensor_mark.calls.size == marks.sensors.size
+  }
+
+  claim before add_table_row(_, _, reading, direction) {
+    direction < design.ring.cells.size
+      and reading == read(design.ring.sensors, design.ring.cells, direction)
   }
 
   // The end of the text isn't left in the buffer.
@@ -242,6 +263,9 @@ inline fn add_sensor(edit out: Page, sensor: Size, angle: Angle) {
 }
 
 fn add_arc_marks<E>(edit out: Page, spans: [Span], send: fn([u8]) fails E) {
+  claim before add_span(_, span) { spans.get(add_span.calls.size) == span }
+  claim if succeeds { add_span.calls.size == spans.size }
+
   out.add("\nARCS TO PAINT\n")
   out.add("Paint clockwise between these millimeters from the pointer. An arc may cross 0.\n")
   out.add("   from       to\n")
@@ -261,6 +285,12 @@ fn add_span(edit out: Page, span: Span) {
 }
 
 fn add_sensor_marks<E>(edit out: Page, marks: [Mark], send: fn([u8]) fails E) {
+  claim before add_sensor_mark(_, sensor, mark) {
+    sensor == add_sensor_mark.calls.size and marks.get(sensor) == mark
+  }
+
+  claim if succeeds { add_sensor_mark.calls.size == marks.size }
+
   out.add("\nSENSORS\n")
   out.add("Fix them to the mast, at these millimeters from north. A sensor reads 1 over paint.\n")
   out.add("sensor       mm\n")
