@@ -68,7 +68,8 @@ proof fn no_fraction_is_so_close(top: Int, bottom: Int) {
   require 0 <= bottom <= 1_000_000_000_000, pi_units * bottom < units_in_one * top
   claim (pi_units + 1) * bottom <= units_in_one * top
 
-  // These two fractions are on either side of both, and any between them has a larger bottom.
+  // Two neighboring fractions enclose both of those numbers, and any fraction between neighbors has
+  // a bottom of at least the sum of theirs.
   spec above_lower = 574_364_584_667 * top - 1_804_419_559_672 * bottom
   spec below_upper = 1_783_366_216_531 * bottom - 567_663_097_408 * top
   prove bottom == 567_663_097_408 * above_lower + 574_364_584_667 * below_upper

@@ -63,9 +63,6 @@ pub fn lay_out(ring: Ring, diameter: Length) -> Layout? {
   proof is_partly_bare(ring)
   var spans = List<Span>(), next = arcs.first_painted(ring.cells)
   while next is some(arc) {
-    invariant if next is some(coming) { arcs.is_whole_arc(coming, ring.cells) }
-    invariant every span in spans { span.is_accurate(ring.cells, diameter) }
-    invariant every span in spans { span.is_crossed_in_time(sensors, steps, diameter) }
     invariant every cell in 0..steps {
       if ring.cells.is_painted(cell) and not arcs.is_to_come(cell, next, ring.cells) {
         any span in spans { arcs.covers(span.arc, cell) }

@@ -111,12 +111,9 @@ proof fn span_is_seen(
   claim is_seen == arcs.covers(span.arc, (home - direction).floor_mod(steps))
     or (past > 0 and is_seen == arcs.covers(span.arc, (home - direction - 1).floor_mod(steps)))
 
-  spec (from, to) = (grains(span.from, steps), grains(span.to, steps))
   spec from_extra = grains(span.from - mounted, steps) - (before - home) * cell
   spec to_extra = grains(span.to - mounted, steps) - (last - home) * cell
   spec into = home - direction - before
-  prove at - from == into * cell - from_extra - past
-  prove to - from == (last - before) * cell + to_extra - from_extra
   cells_on_the_way(into, last - before, from_extra, to_extra, past, cell, steps)
   cell_is_covered(span.arc, home - direction, steps)
   cell_is_covered(span.arc, home - direction - 1, steps)
@@ -131,6 +128,8 @@ proof fn cell_is_covered(arc: Arc, cell: Int, steps: Int) {
     == (1 <= (cell - before).floor_mod(steps) <= (arc.last - before).floor_mod(steps))
 }
 
+// The same, counted from the cell before the arc. The sensor is `into` cells on from there, and
+// each edge is its `extra` past the middle of a cell.
 proof fn cells_on_the_way(
   into: Int,
   length: Int,
@@ -182,13 +181,5 @@ proof fn long_cells_absorb_rounding(
       and steps % sensors == 0
       and is_nearest_mark(mounted, sensor, sensors, diameter) {
     lengths.is_past_cells(edge - mounted, cell - sensor * (steps / sensors), steps, diameter)
-  }
-
-  spec gap = steps / sensors
-  spec error = 2 * (grains(mounted, sensors) - sensor * cell_grains(diameter))
-  if steps % sensors == 0 and is_nearest_mark(mounted, sensor, sensors, diameter) {
-    mul_monotonic(error, grains(1, sensors), gap)
-    mul_monotonic(-grains(1, sensors), error, gap)
-    prove error * gap == 2 * (grains(mounted, steps) - sensor * gap * cell_grains(diameter))
   }
 }
