@@ -37,3 +37,45 @@ These slips were planted one at a time, and `stet prove` passed each.
 - `2 4`, `6 60` and `8 240` get "no such ring exists", though each has a ring if its sensors are
   spaced evenly over half of the circle. All three were found and checked, and the first is `##..`.
   The spec says "evenly around it", so the tool is unchanged. The owner has since agreed.
+
+## 2027-01-06: a review of the stripe options and `--tape`
+
+No bug was found.
+
+### Tried
+All of these ran through the built program. Designs went to a checker that was written apart from
+the project, which builds the vane from the text in exact fractions and turns it through every edge.
+- `--tape`, 16,559 times: all 367 requests at the smallest and largest diameters, on both sides of
+  2 mm cells and at random ones, with and without `--stripe`. Rings of up to 24 directions got every
+  diameter until their cells passed 2 mm. The 4,823 designs had the right marks, readings and third
+  line, and were otherwise as without `--tape`. Each of the 11,667 rings that were too small would
+  misread, and the diameter that it named was right. The other 69 failed as they do without `--tape`.
+- All 367 requests with `--stripe widest`, and with every number of cells up to one more than the
+  sensors. Each ring worked, and was as wide as it said. No width that `widest` reached was refused
+  or given up on, and no ring beat one that was called the widest. The slowest run took 3.3 s.
+- About 70 odd command lines, with numbers that overflow, repeated options, text that isn't UTF-8
+  and lengths on both sides of a stripe's own. The largest design to a full disk and to `head`.
+
+### What the claims permitted
+These slips were planted in a copy, and `stet prove` passed with them. README.md now calls each of
+these jobs only tested. It had called the first two proved.
+
+| Slip | Now |
+|-|-|
+| `send_piece` tries a failed write again | Only tested, and the test catches it |
+| `send_piece` ignores a failed write of a full piece | Only tested, and the test catches it |
+| The third line gets another diameter, or doubles its length | Only tested |
+| The diameter that a refusal of `--tape` names is halved | Only tested |
+| The advice lists a number of sensors that wouldn't do | Only tested |
+
+### For the owner to decide
+1. With `--tape`, a stripe can be up to 1 mm narrower than was asked, with no warning.
+   `9 360 --stripe 4.8mm --diameter 280 --tape` says that the narrowest is 4.88 mm, but has edges at
+   31 and 35, at 312 and 316, and at 874 and 878. That matters if 4.8 mm is what a sensor needs. The
+   ticket says that a width "is still counted in the ring's cells", so it isn't listed as a bug.
+   But rule 8 in NOTES.md makes no such exception. Should the rule change, or the tool?
+2. A ring that `--tape` accepts can have almost nothing to spare, even at the diameter that the
+   refusal recommends. `12 360 --diameter 100 --tape` says that any diameter from 230 works. At 230,
+   the directions are from 0.28 to 1.78 degrees wide, and an edge that's 0.01 mm off its mark
+   misreads a direction at its exact angle. README.md warns of this, but the message and the design
+   don't. Should the message name a diameter with some margin?
