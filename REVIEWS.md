@@ -79,3 +79,39 @@ these jobs only tested. It had called the first two proved.
    the directions are from 0.28 to 1.78 degrees wide, and an edge that's 0.01 mm off its mark
    misreads a direction at its exact angle. README.md warns of this, but the message and the design
    don't. Should the message name a diameter with some margin?
+
+## 2027-01-06: a review of budgets with stripes, near ties and the named gaps
+
+No bug was found.
+
+### Tried
+All of these ran through the built program, and the checks were written apart from the project.
+- `--budget` with `--stripe`, in 27,808 runs over all 367 requests. For each width that gave a ring,
+  a budget of its reported steps, one more or 2^56 printed the same text. One step fewer gave up, as
+  did a random smaller budget. With `widest`, a larger budget never gave a narrower ring, and the
+  fourth line changed at just the step that settled the request.
+- `widest` with 500 million steps, on nine large requests. None panicked, and each ring worked.
+  `9 360` is settled at 7 cells, in 34 million steps.
+- The narrowest width that the search refuses, for 86 requests, against every way of cutting the
+  ring into stripes. All agreed. Another 79 were too large for that model to finish.
+- Near ties, against 50 decimals of pi: 2,192 widths that are almost a whole number of cells, and
+  1,987 diameters that put a mark almost on a half millimeter. The closest of each were within
+  0.0000000001 mm. Every count of cells, third line's length and arc's mark was rounded rightly.
+- All 367 requests in four other spellings, such as with `--` or leading zeros. Each printed what
+  the two plain numbers do.
+- A 64 KB stack limit, an empty environment, a closed or full standard error, and designs appended
+  to a file. The text and the exit codes were right.
+
+### For the owner to decide
+1. "No such ring exists" can turn away a width in millimeters that a working vane has, since only
+   equal cells count. `8 16 --diameter 100 --stripe 140mm` exits with 1, and `widest` gives 137.44 mm
+   and "No ring has wider stripes." But stretch that arc to 140 mm, and the same table works: each
+   boundary changes one sensor, and moves by 1.5 degrees. The tool even prints such a vane.
+   `4 8 --diameter 20 --tape` refuses `--stripe 23.57mm`, but with `--stripe widest` it marks an arc
+   from 51 to 12, which is 23.83 mm. The tickets ask for whole cells, and README.md names the gap,
+   so it isn't listed as a bug. Should rule 9 in NOTES.md, and the fourth line, say "whole cells"?
+2. `widest` can give a narrower ring than a number does on the same budget. `12 2952 --stripe 10`
+   finds a ring, but `widest` stops at 9 cells, and says that a wider one may exist. At the default
+   budget, that's the only such request of the 367. Should README.md say so?
+3. A refusal's advice ignores `--stripe`. `8 360 --stripe 10` suggests 9, 10 or 12 sensors, and the
+   first two are then refused as well. Should it at least leave out 9, which is fewer than the cells?
