@@ -228,6 +228,37 @@ test "a tape changes the marks, and nothing else" with scenarios {
   })
 }
 
+test "refuses a tape whose marks give a shorter stripe than was asked" with scenarios {
+  (arguments, shortest) = each(
+    ("9 360 --stripe 4.8mm --diameter 280", "4.00"),
+    ("3 6 --diameter 100 --stripe 157.01mm", "157.00"),  // This is a gap.
+    ("8 16 --diameter 100 --stripe 58.16mm", "58.15"),   // This arc crosses 0.
+  )
+  stderr = "weathervane: a stripe is too narrow with --tape: marked in whole millimeters, it would "
+    + "be only {shortest} mm. Try a wider --stripe, or leave out --tape.\n"
+  with_tool(() => {
+    expect run_command("{arguments} --tape") == CommandResult { exit_code: 2, stderr }
+    expect run_command(arguments).exit_code == 0
+  })
+}
+
+table Marked  | arguments: Str                         | third_line: Str {
+  just_enough | "3 6 --diameter 100 --stripe 157mm"    | "3 cells, 180.000 degrees, 157.00"
+  across_zero | "8 16 --diameter 100 --stripe 58.15mm" | "3 cells, 67.500 degrees, 58.15"
+  made_longer | "4 8 --diameter 20 --stripe 23.56mm"   | "3 cells, 135.000 degrees, 23.83"
+  any_width   | "9 360 --diameter 280"                 | "2 cells, 2.000 degrees, 4.00"
+  in_cells    | "9 360 --diameter 280 --stripe 2"      | "2 cells, 2.000 degrees, 4.00"
+}
+
+test "with a tape, the third line gives the shortest stripe as it's marked" with scenarios {
+  marked = each(Marked.all)
+  with_tool(() => {
+    printed = run_command("{marked.arguments} --tape")
+    expect printed.exit_code == 0 and printed.stderr == ""
+    expect printed.stdout.lines()[2] == "Narrowest stripe: {marked.third_line} mm as marked."
+  })
+}
+
 test "refuses a tape for a ring that would misread, and names a diameter that works"
     with scenarios {
   stderr = "weathervane: this ring is too small for --tape: marked in whole millimeters, it would "
