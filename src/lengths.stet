@@ -45,6 +45,12 @@ pub fn of_cells(count: CellCount, directions: CellCount, diameter: Length) -> Si
   Size(pi_units * diameter.hundredths * count / (units_in_one * directions))
 }
 
+// There's at least this much between the two marks, both ways around the circle.
+pub spec fn are_apart(a: Int, b: Int, diameter: Length, hundredths: Int) -> Bool {
+  between = 100 * (a - b).abs()
+  between >= hundredths and pi_units * diameter.hundredths >= units_in_one * (between + hundredths)
+}
+
 // Returns the mark that's nearest to `parts / whole` of the way around the circle.
 pub fn mark(parts: Int, whole: Int, diameter: Length) -> Mark {
   require 0 <= parts < whole <= 8192

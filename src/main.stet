@@ -119,6 +119,23 @@ fn main() -> u8 {
       }
   }
 
+  // No marked stripe is shorter than the millimeters that were asked for.
+  claim before report.write(_, _, _, layout) {
+    last read_options returned asked
+      and if layout is some(marks) and asked.stripe is some(:length(length)) {
+        asked.diameter is some(diameter) and marks.stripes_reach(length.hundredths, diameter)
+      }
+  }
+
+  // Once there are marks, any length that's shown is their shortest stripe's, rounded down.
+  claim before lengths.spell(shown) {
+    every tape.lay_out(_, diameter) returned layout {
+      if layout is some(marks) {
+        marks.stripes_reach(shown, diameter) and not marks.stripes_reach(shown + 1, diameter)
+      }
+    }
+  }
+
   // A ring is only too small for a tape, and only if its cells are 2 mm or less.
   claim before report_too_small(directions) {
     last read_options returned asked

@@ -52,6 +52,14 @@ spec fn Layout.reads_right(
     or (past > 0 and seen == sees_paint(ring.sensors, ring.cells, direction + 1, sensor))
 }
 
+// No stripe is shorter than this as it's marked, since no two edges of the paint are any closer.
+pub spec fn Layout.stripes_reach(self, hundredths: Int, diameter: Length) -> Bool {
+  edges = @arcs.map(span => span.from) + @arcs.map(span => span.to)
+  every b in 0..edges.size {
+    every a in 0..b { lengths.are_apart(edges[a], edges[b], diameter, hundredths) }
+  }
+}
+
 // Returns none if the vane that's built from the rounded marks would misread a direction.
 pub fn lay_out(ring: Ring, diameter: Length) -> Layout? {
   claim if result is some(layout) { layout.is_accurate(ring, diameter) }
