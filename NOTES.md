@@ -1,10 +1,10 @@
 # Notes
 
 ## Open question
-- Is refusing right when a ring is too small for whole millimeters? The ticket for `--tape` rounds
-  every mark, but on a small ring that breaks rules 1 to 4. Built from its rounded marks,
-  `9 360 --diameter 100` misreads 113 directions, and never gives 68 of its table's readings. The
-  rules come first, so the tool refuses. It could print finer marks there, if a tape can show them.
+- Should a stripe be measured between its printed angles too? Without `--tape`, its length is the
+  exact ring's, and rounding the angles can take off a thousandth of a degree, which is under 0.09 mm
+  on the largest ring. `7 14 --diameter 10000` says 6731.98 mm, and its angles are 6731.91 mm apart.
+  The tickets only ask for that with `--tape`.
 
 ## Rules that must always hold
 1. Turning the ring one step changes exactly one sensor, including the step that completes the
@@ -17,7 +17,8 @@
 6. I'm only told that no ring exists when none does.
 7. If the tool reports success, it has written the whole design, and no part of it twice.
 8. No stripe of a printed ring is narrower than I asked, or than its third line says. A stripe is a
-   painted arc or a gap between arcs, including one that crosses 0.
+   painted arc or a gap between arcs, including one that crosses 0. With `--tape`, its millimeters
+   are those between its two printed marks, on a circle of pi times the diameter, unrounded.
 9. I'm only told that no ring is that wide, or that none is wider, when that's true.
 10. Rings with wide stripes keep all of these rules, and one budget covers the whole run.
 11. Every mark of `--tape` is within half a millimeter of its exact place.
@@ -37,7 +38,9 @@
   `4.500mm` and `--diameter 100mm` are wrong command lines.
 - `--tape` is refused just when the vane that's built from its marks would misread some direction,
   with the wind at that direction's exact angle. A sensor that's right on an edge there counts as
-  misreading. No other ring is tried, by rule 12.
-- That refusal exits with 2, but it depends on the ring, so it comes after the search and all of the
-  other refusals. It names the diameter from which cells are over 2 mm, which is always enough. Some
+  misreading. No other ring is tried, by rule 12, and finer marks aren't wanted.
+- That refusal exits with 2, but it depends on the ring, so it comes after the search and its
+  refusals. It names the diameter from which cells are over 2 mm, which is always enough. Some
   smaller ones work too.
+- The refusal of a marked stripe that's shorter than I asked comes last of all. No other ring is
+  tried there either.

@@ -45,6 +45,9 @@ pub fn of_cells(count: CellCount, directions: CellCount, diameter: Length) -> Si
   Size(pi_units * diameter.hundredths * count / (units_in_one * directions))
 }
 
+// Returns the length of the whole circle, rounded down.
+pub fn of_circle(diameter: Length) -> Size { of_cells(1, 1, diameter) }
+
 // There's at least this much between the two marks, both ways around the circle.
 pub spec fn are_apart(a: Int, b: Int, diameter: Length, hundredths: Int) -> Bool {
   between = 100 * (a - b).abs()

@@ -18,7 +18,7 @@ import ./wide_rings { has_no_wide_ring }
 
 // A wrong command line exits with 2.
 const exit_impossible: u8 = 1
-const exit_too_small: u8 = 2  // The diameter is wrong for --tape, though only the ring shows that.
+const exit_cannot_tape: u8 = 2  // An option is wrong for --tape, though only the ring shows that.
 const exit_gave_up: u8 = 3
 const exit_output_lost: u8 = 4
 const exit_reader_gone: u8 = 141  // A shell gives this for any tool that a closed pipe ends.
@@ -127,6 +127,15 @@ fn main() -> u8 {
       }
   }
 
+  // Marks are only refused as too narrow if one of their stripes is shorter than that.
+  claim before report_too_narrow(_) {
+    last read_options returned asked
+      and asked.stripe is some(:length(length))
+      and asked.diameter is some(diameter)
+      and last tape.lay_out returned some(marks)
+      and not marks.stripes_reach(length.hundredths, diameter)
+  }
+
   // Once there are marks, any length that's shown is their shortest stripe's, rounded down.
   claim before lengths.spell(shown) {
     every tape.lay_out(_, diameter) returned layout {
@@ -180,8 +189,12 @@ fn main() -> u8 {
   var layout: Layout? = none
   if options.tape {
     diameter = options.diameter else panic("a tape comes with a diameter")
-    layout = tape.lay_out(design.ring, diameter)
-    if layout is none { return report_too_small(design.ring.cells.size) }
+    marks = tape.lay_out(design.ring, diameter) else return report_too_small(design.ring.cells.size)
+    if options.stripe is some(:length(length)) and marks.shortest_stripe < length.hundredths {
+      return report_too_narrow(marks.shortest_stripe)
+    }
+
+    layout = marks
   }
 
   report.write(design, print, options.stripe_line(), layout) catch e {
@@ -242,7 +255,13 @@ fn report_no_design(options: Options, reason: NoDesign) -> u8 {
 fn report_too_small(directions: CellCount) -> u8 {
   why = "marked in whole millimeters, it would misread some directions"
   hint = "Any --diameter from {tape.ample_diameter(directions)} works, or leave out --tape."
-  report_error(exit_too_small, "this ring is too small for --tape: {why}. {hint}")
+  report_error(exit_cannot_tape, "this ring is too small for --tape: {why}. {hint}")
+}
+
+fn report_too_narrow(shortest: Size) -> u8 {
+  why = "marked in whole millimeters, it would be only {lengths.spell(shortest)} mm"
+  hint = "Try a wider --stripe, or leave out --tape."
+  report_error(exit_cannot_tape, "a stripe is too narrow with --tape: {why}. {hint}")
 }
 
 fn describe(wanted: Width) -> Text {

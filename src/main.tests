@@ -200,21 +200,25 @@ fn sections(printed: Str) -> List<Str> { printed.split_text("\n\n").list() }
 test "a tape gives the arcs and the sensors in millimeters" with scenarios {
   with_tool(() => {
     plain = run_command("3 6 --diameter 100").stdout
-    stdout = plain.replace(sections(plain)[2..4].join("\n\n"), three_marks)
+    stdout = plain
+      .replace(sections(plain)[2..4].join("\n\n"), three_marks)
+      .replace("157.07 mm", "157.00 mm as marked")
     expect run_command("3 6 --diameter 100 --tape") == CommandResult { stdout }
+    expect run_command("3 6 --diameter 100 --stripe 157mm --tape") == CommandResult { stdout }
   })
 }
 
-table Taped    | arguments: Str                                         | arcs: Str                  | sensors: Str {
-  compass      | "8 16 --diameter 125 --tape"                           | "356 37"                   | "0 49 98 147 196 245 295 344"
-  five_sensors | "5 30 --tape --diameter 160"                           | "142 193, 327 377, 411 59" | "0 101 201 302 402"
-  near_a_half  | "7 14 --diameter 9932 --tape"                          | "27859 3343"               | "0 4457 8915 13372 17830 22287 26745"
-  widest       | "8 32 --stripe widest --diameter 105 --tape"           | "98 160, 294 26"           | "0 41 82 124 165 206 247 289"
-  wide_enough  | "12 72 --diameter 219 --tape --stripe 60mm"            | "81 148, 215 282, 635 14"  | "0 57 115 172 229 287 344 401 459 516 573 631"
-  cut_short    | "3 6 --stripe widest --budget 2 --diameter 100 --tape" | "236 79"                   | "0 105 209"
+table Taped    | arguments: Str                                         | shortest: Str | arcs: Str                  | sensors: Str {
+  compass      | "8 16 --diameter 125 --tape"                           | "73.69"       | "356 37"                   | "0 49 98 147 196 245 295 344"
+  five_sensors | "5 30 --tape --diameter 160"                           | "34.00"       | "142 193, 327 377, 411 59" | "0 101 201 302 402"
+  near_a_half  | "7 14 --diameter 9932 --tape"                          | "6686.29"     | "27859 3343"               | "0 4457 8915 13372 17830 22287 26745"
+  widest       | "8 32 --stripe widest --diameter 105 --tape"           | "61.86"       | "98 160, 294 26"           | "0 41 82 124 165 206 247 289"
+  wide_enough  | "12 72 --diameter 219 --tape --stripe 60mm"            | "67.00"       | "81 148, 215 282, 635 14"  | "0 57 115 172 229 287 344 401 459 516 573 631"
+  cut_short    | "3 6 --stripe widest --budget 2 --diameter 100 --tape" | "157.00"      | "236 79"                   | "0 105 209"
+  made_longer  | "4 8 --diameter 20 --stripe 23.56mm --tape"            | "23.83"       | "51 12"                    | "0 16 31 47"
 }
 
-test "a tape changes the marks, and nothing else" with scenarios {
+test "a tape changes the marks and the third line's length, and nothing else" with scenarios {
   taped = each(Taped.all)
   with_tool(() => {
     printed = run_command(taped.arguments)
@@ -222,7 +226,9 @@ test "a tape changes the marks, and nothing else" with scenarios {
 
     plain = run_command(taped.arguments.replace(" --tape", ""))
     [summary, drawing, arcs, sensors, table] = sections(printed.stdout) else panic("it has five")
-    expect [summary, drawing] == sections(plain.stdout)[..2] and table == sections(plain.stdout)[4]
+    exact = plain.stdout.lines()[2].cut_last(',').1 else panic("it ends with a length")
+    expect summary == sections(plain.stdout)[0].replace(exact, " {taped.shortest} mm as marked.")
+    expect drawing == sections(plain.stdout)[1] and table == sections(plain.stdout)[4]
     expect arcs.lines()[3..].map(row => row.words().list().join(" ")).join(", ") == taped.arcs
     expect sensors.lines()[3..].map(row => row.cut_last(' ').1 else "").join(" ") == taped.sensors
   })
@@ -265,6 +271,8 @@ test "refuses a tape for a ring that would misread, and names a diameter that wo
     + "misread some directions. Any --diameter from 230 works, or leave out --tape.\n"
   with_tool(() => {
     expect run_command("9 360 --diameter 100 --tape") == CommandResult { exit_code: 2, stderr }
+    expect run_command("9 360 --diameter 100 --stripe 1.7mm --tape")
+      == CommandResult { exit_code: 2, stderr }
     expect run_command("9 360 --diameter 230 --tape").exit_code == 0
     expect run_command("9 360 --diameter 219 --tape").exit_code == 0
   })

@@ -23,7 +23,7 @@ const cells_per_row = 60
 pub type StripeLine = left_out | shown(diameter: Length?)
 
 // Passes the text to `send`, a piece at a time. A layout's marks take the place of the angles in
-// the lists of arcs and sensors.
+// the lists of arcs and sensors, and give the narrowest stripe's length.
 pub fn write<E>(
   design: Design,
   send: fn([u8]) fails E,
@@ -78,7 +78,7 @@ pub fn write<E>(
   claim before page.send_piece(_, _) { page.send_piece never failed }
 
   var out = Page()
-  add_summary(edit out, design, stripe_line)
+  add_summary(edit out, design, stripe_line, layout)
   add_drawing(edit out, design.ring.cells, send)
   if layout is some(marks) {
     add_arc_marks(edit out, marks.arcs, send)
@@ -106,7 +106,7 @@ spec fn is_in_table(direction: Int) -> Bool {
   any add_table_row(direction: listed) returned _ { listed == direction }
 }
 
-fn add_summary(edit out: Page, design: Design, stripe_line: StripeLine) {
+fn add_summary(edit out: Page, design: Design, stripe_line: StripeLine, layout: Layout?) {
   // No stripe is narrower than the summary says, and one is that narrow.
   claim before add_narrowest_stripe(_, width, directions) {
     stripes.are_at_least(design.ring.cells.colors(), width)
@@ -124,7 +124,7 @@ fn add_summary(edit out: Page, design: Design, stripe_line: StripeLine) {
   out.add(" search steps. All angles run clockwise, as seen from above.\n")
   if stripe_line is :shown(diameter) {
     width = stripes.narrowest(design.ring.cells)
-    add_narrowest_stripe(edit out, width, design.ring.cells.size, diameter)
+    add_narrowest_stripe(edit out, width, design.ring.cells.size, diameter, layout)
   }
 
   match design.wider {
@@ -134,11 +134,19 @@ fn add_summary(edit out: Page, design: Design, stripe_line: StripeLine) {
   }
 }
 
-fn add_narrowest_stripe(edit out: Page, width: Size, directions: CellCount, diameter: Length?) {
+fn add_narrowest_stripe(
+  edit out: Page,
+  width: Size,
+  directions: CellCount,
+  diameter: Length?,
+  layout: Layout?,
+) {
   out.add("Narrowest stripe: {width.with_noun("cell", "cells")}, ")
   add_angle(edit out, angles.of_fraction(width, directions))
   out.add(" degrees")
-  if diameter is some(given) {
+  if layout is some(marks) {
+    out.add(", {lengths.spell(marks.shortest_stripe)} mm as marked")
+  } else if diameter is some(given) {
     out.add(", {lengths.spell(lengths.of_cells(width, directions, given))} mm")
   }
 

@@ -7,7 +7,11 @@ import ./lengths { Length, Mark, cell_grains, grains, is_nearest_mark }
 import ./ring { Ring, is_partly_bare, sees_paint }
 
 // Arcs are measured from the pointer, and sensors from north.
-pub type Layout { pub readonly arcs: List<Span>, pub readonly sensors: List<Mark> }
+pub type Layout {
+  pub readonly arcs: List<Span>,
+  pub readonly sensors: List<Mark>,
+  pub readonly shortest_stripe: Size,  // between its marks, in hundredths and rounded down
+}
 
 // The paint runs clockwise from one mark to the other, over the cells of `arc`.
 pub data Span { arc: Arc, from: Mark, to: Mark }
@@ -54,7 +58,10 @@ spec fn Layout.reads_right(
 
 // No stripe is shorter than this as it's marked, since no two edges of the paint are any closer.
 pub spec fn Layout.stripes_reach(self, hundredths: Int, diameter: Length) -> Bool {
-  edges = @arcs.map(span => span.from) + @arcs.map(span => span.to)
+  are_all_apart(edges_of(@arcs), diameter, hundredths)
+}
+
+spec fn are_all_apart(edges: [Mark], diameter: Length, hundredths: Int) -> Bool {
   every b in 0..edges.size {
     every a in 0..b { lengths.are_apart(edges[a], edges[b], diameter, hundredths) }
   }
@@ -65,6 +72,11 @@ pub fn lay_out(ring: Ring, diameter: Length) -> Layout? {
   claim if result is some(layout) { layout.is_accurate(ring, diameter) }
   claim if result is some(layout) { layout.reads_as(ring, diameter) }
   claim if has_long_cells(ring.cells.size, diameter) { result is not none }
+  claim if result is some(layout) {
+    every hundredths: Int {
+      layout.stripes_reach(hundredths, diameter) == (hundredths <= layout.shortest_stripe)
+    }
+  }
 
   steps = ring.cells.size
   sensors = List.filled_by(ring.sensors, sensor => lengths.mark(sensor, ring.sensors, diameter))
@@ -84,7 +96,8 @@ pub fn lay_out(ring: Ring, diameter: Length) -> Layout? {
     next = arcs.next_painted(ring.cells, arc)
   }
 
-  layout = Layout { arcs: spans, sensors }
+  shortest_stripe = least_distance(edges_of(spans), diameter)
+  layout = Layout { arcs: spans, sensors, shortest_stripe }
   proof layout_reads_as_ring(layout, ring, diameter)
   layout
 }
@@ -109,6 +122,38 @@ fn mark_edge(cell: Size, steps: CellCount, sensors: [Mark], diameter: Length) ->
   }
 
   edge
+}
+
+fn edges_of(spans: [Span]) -> List<Mark> {
+  spans.map(span => span.from) + spans.map(span => span.to)
+}
+
+// Returns how far apart the nearest two edges are along the circle, in hundredths and rounded down.
+fn least_distance(edges: [Mark], diameter: Length) -> Size {
+  require edges.size >= 2
+  claim every hundredths: Int {
+    are_all_apart(edges, diameter, hundredths) == (hundredths <= result)
+  }
+
+  marks = edges.sorted()
+
+  // The stripe that crosses 0 has all of the circle that the others leave.
+  across_zero = lengths.of_circle(diameter) - 100 * (marks[marks.size - 1] - marks[0])
+  var least = across_zero
+  for at in 1..marks.size {
+    invariant least <= across_zero
+    invariant every b in 0..at {
+      every a in 0..b { least <= 100 * (marks[b] - marks[a]) }
+    }
+
+    invariant not are_all_apart(marks, diameter, least + 1)
+
+    least = min(least, 100 * (marks[at] - marks[at - 1]))
+  }
+
+  proof order_does_not_matter(edges, marks, diameter, least)
+  proof order_does_not_matter(edges, marks, diameter, least + 1)
+  Size(least)
 }
 
 // Every ring can be laid out at a diameter of this many millimeters, or more.

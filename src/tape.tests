@@ -66,6 +66,17 @@ fn Pipe.every_reading(self) -> List<Text> {
   })
 }
 
+// Measures each arc, and the gap from it to the next.
+fn Pipe.shortest_stripe(self) -> F64 {
+  var shortest = @circle
+  for at, (from, to) in @arcs {
+    next = @arcs[(at + 1) % @arcs.size].0
+    shortest = min(shortest, min(@around(F64(to - from)), @around(F64(next - to))))
+  }
+
+  shortest
+}
+
 fn ring_for(sensors: SensorCount, directions: Size) -> Ring {
   designer.design(sensors, directions, 20_000).ring
 }
@@ -85,6 +96,7 @@ fn check_against_pipe(ring: Ring, hundredths: Int) -> Bool {
 
   expect layout.arcs.map(span => (Int(span.from), Int(span.to))) == pipe.arcs
   expect layout.sensors.map(mounted => Int(mounted)) == pipe.sensors
+  expect F64(layout.shortest_stripe) == (100.0 * pipe.shortest_stripe()).floor()
   expect pipe.reads_as(table) and pipe.every_reading() == table
   true
 }

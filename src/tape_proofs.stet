@@ -183,3 +183,10 @@ proof fn long_cells_absorb_rounding(
     lengths.is_past_cells(edge - mounted, cell - sensor * (steps / sensors), steps, diameter)
   }
 }
+
+proof fn order_does_not_matter(edges: [Mark], sorted: [Mark], diameter: Length, hundredths: Int) {
+  require is_permutation(edges, sorted)
+  claim are_all_apart(edges, diameter, hundredths) == are_all_apart(sorted, diameter, hundredths)
+
+  permutation_all_pairs(edges, sorted, (a, b) => lengths.are_apart(a, b, diameter, hundredths))
+}

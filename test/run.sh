@@ -34,6 +34,9 @@ expect_text out '    11    28798'
 expect_exit 2 "$PROGRAM" 12 3960 --diameter 1000 --tape
 expect_text err 'Any --diameter from 2522 works'
 
+expect_exit 2 "$PROGRAM" 12 3960 --diameter 10000 --tape --stripe 15.8mm
+expect_text err 'only 15.00 mm'
+
 expect_exit 1 "$PROGRAM" 9 100
 expect_text err 'no such ring exists'
 
