@@ -265,12 +265,13 @@ test "with a tape, the third line gives the shortest stripe as it's marked" with
   })
 }
 
-test "refuses a tape for a ring that would misread, and names a diameter that works"
-    with scenarios {
+test "refuses a tape for a ring that would misread, and names diameters that work" with scenarios {
   stderr = "weathervane: this ring is too small for --tape: marked in whole millimeters, it would "
-    + "misread some directions. Any --diameter from 230 works, or leave out --tape.\n"
+    + "misread some directions. Any --diameter from 230 works if you build exactly on the marks. "
+    + "From 459, each edge and sensor may be half a millimeter off its mark. Or leave out --tape.\n"
   with_tool(() => {
-    expect run_command("9 360 --diameter 100 --tape") == CommandResult { exit_code: 2, stderr }
+    expect run_command("{each(9, 12)} 360 --diameter 100 --tape")
+      == CommandResult { exit_code: 2, stderr }
     expect run_command("9 360 --diameter 100 --stripe 1.7mm --tape")
       == CommandResult { exit_code: 2, stderr }
     expect run_command("9 360 --diameter 230 --tape").exit_code == 0

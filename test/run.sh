@@ -32,7 +32,7 @@ expect_text out '    11    28798'
 [ "$(grep -cE '^ +[0-9]+ +[0-9]+$' out)" = $((165 + 12)) ]
 
 expect_exit 2 "$PROGRAM" 12 3960 --diameter 1000 --tape
-expect_text err 'Any --diameter from 2522 works'
+expect_text err 'Any --diameter from 2522 works if you build exactly on the marks. From 5043,'
 
 expect_exit 2 "$PROGRAM" 12 3960 --diameter 10000 --tape --stripe 15.8mm
 expect_text err 'only 15.00 mm'
