@@ -1,6 +1,8 @@
 // These tests run the real main on a simulated machine.
+import math
 import system { FakeEnv, FakeLog }
 import server/scenarios { CommandResult, run_command }
+import ./necklaces
 
 fn with_tool(scene: fn()) { scenarios.run(main, autostart: false, scene) }
 
@@ -276,6 +278,42 @@ test "refuses a tape for a ring that would misread, and names diameters that wor
       == CommandResult { exit_code: 2, stderr }
     expect run_command("9 360 --diameter 230 --tape").exit_code == 0
     expect run_command("9 360 --diameter 219 --tape").exit_code == 0
+  })
+}
+
+fn numbers_in(text: Str) -> List<Int> {
+  text.words().filter_map(word => word.trim_suffix(",").trim_suffix(".").to_int())
+}
+
+// Returns how near a sensor comes to an edge, in millimeters, in any direction's exact wind.
+fn clearance(printed: Str, cell: F64) -> F64 {
+  [_, _, arcs, sensors, _] = sections(printed) else panic("it has five")
+  edges = arcs.lines()[3..].flat_map(row => numbers_in(row))
+  var nearest = cell
+  for mounted in sensors.lines()[3..].map(row => numbers_in(row)[1]) {
+    for edge in edges {
+      cells_apart = F64(mounted - edge) / cell
+      nearest = min(nearest, (cells_apart - cells_apart.round()).abs() * cell)
+    }
+  }
+
+  nearest
+}
+
+test "from the last diameter advised, an edge and a sensor can each be half a millimeter off" (
+  a: u8,
+  b: u8,
+  extra: u8,
+) with scenarios {
+  sensors = SensorCount(3 + a % 10)
+  directions = 2 * sensors * (1 + b % (necklaces.longest_chain(sensors) / 2))
+  request = "{sensors} {directions} --tape --diameter"
+  with_tool(() => {
+    advised = numbers_in(run_command("{request} 0.01").stderr).last() else panic("it names one")
+    diameter = F64(advised) + F64(extra) / 100.0
+    printed = run_command("{request} {diameter.to_fixed(2)}")
+    expect printed.exit_code == 0
+    expect clearance(printed.stdout, math.pi * diameter / F64(directions)) > 0.5 + 0.5
   })
 }
 
