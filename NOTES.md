@@ -23,6 +23,8 @@
 10. Rings with wide stripes keep all of these rules, and one budget covers the whole run.
 11. Every mark of `--tape` is within half a millimeter of its exact place.
 12. A design with `--tape` has the same ring, table and count of steps as the one without it.
+13. From the second diameter that I'm advised, every direction reads right at its exact angle, even
+    with each edge and sensor up to half a millimeter off its mark.
 
 ## Other rules
 - Sensors are spaced evenly around the whole circle. Bunched ones aren't wanted, so rules 6 and 9
@@ -40,7 +42,7 @@
   with the wind at that direction's exact angle. A sensor that's right on an edge there counts as
   misreading. No other ring is tried, by rule 12, and finer marks aren't wanted.
 - That refusal exits with 2, but it depends on the ring, so it comes after the search and its
-  refusals. It names the diameter from which cells are over 2 mm, which is always enough. Some
-  smaller ones work too.
+  refusals. It names the least whole diameters at which cells are over 2 mm, which is always enough,
+  and over 4 mm. Some smaller ones work too.
 - The refusal of a marked stripe that's shorter than I asked comes last of all. No other ring is
   tried there either.

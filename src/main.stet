@@ -254,7 +254,9 @@ fn report_no_design(options: Options, reason: NoDesign) -> u8 {
 
 fn report_too_small(directions: CellCount) -> u8 {
   why = "marked in whole millimeters, it would misread some directions"
-  hint = "Any --diameter from {tape.ample_diameter(directions)} works, or leave out --tape."
+  (ample, forgiving) = (tape.ample_diameter(directions), tape.forgiving_diameter(directions))
+  hint = "Any --diameter from {ample} works if you build exactly on the marks. From {forgiving}, "
+    + "each edge and sensor may be half a millimeter off its mark. Or leave out --tape."
   report_error(exit_cannot_tape, "this ring is too small for --tape: {why}. {hint}")
 }
 

@@ -169,3 +169,7 @@ pub fn ample_diameter(directions: CellCount) -> Size {
 pub spec fn has_long_cells(directions: Int, diameter: Length) -> Bool {
   cell_grains(diameter) > grains(2, directions)
 }
+
+// From this many millimeters a cell is over 4 mm long, which leaves 1 mm more for the builder's
+// hand.
+pub fn forgiving_diameter(directions: CellCount) -> Size { lengths.diameter_above(4 * directions) }

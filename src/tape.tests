@@ -131,3 +131,12 @@ test "every ring can be laid out at its ample diameter" {
     expect lay_out(ring_for(sensors, sensors * length), diameter) is not none
   }
 }
+
+test "the advised diameters are the least whose cells are over 2 mm, and over 4 mm" {
+  for directions in 1..=4096 {
+    advised = [(ample_diameter(directions), 2), (forgiving_diameter(directions), 4)]
+    for (diameter, cell) in advised {
+      expect math.pi * F64(diameter - 1) < F64(cell * directions) < math.pi * F64(diameter)
+    }
+  }
+}
