@@ -170,6 +170,51 @@ pub spec fn has_long_cells(directions: Int, diameter: Length) -> Bool {
   cell_grains(diameter) > grains(2, directions)
 }
 
-// From this many millimeters a cell is over 4 mm long, which leaves 1 mm more for the builder's
-// hand.
+// From this many millimeters a cell is over 4 mm long, which leaves 1 mm for the builder's errors.
 pub fn forgiving_diameter(directions: CellCount) -> Size { lengths.diameter_above(4 * directions) }
+
+// Where an arc's paint really starts and ends, in grains from the pointer.
+pub spec data Stroke { from: Int, to: Int }
+
+// From the forgiving diameter, put each edge and a sensor up to half a millimeter off its mark. At
+// each direction's exact angle, the sensor still reads what it would on the exact ring.
+pub proof fn can_be_built_by_hand(
+  layout: Layout,
+  ring: Ring,
+  diameter: Length,
+  strokes: [Stroke],
+  sensor: Size,
+  mounted: Int,
+  direction: Size,
+) {
+  spec (steps, cell) = (ring.cells.size, cell_grains(diameter))
+
+  require layout.is_accurate(ring, diameter), diameter.hundredths >= 100 * forgiving_diameter(steps)
+  require sensor < ring.sensors, is_near_mark(mounted, layout.sensors[sensor], steps)
+  require strokes.size == layout.arcs.size
+  require every at, span in layout.arcs {
+    is_near_mark(strokes[at].from, span.from, steps)
+      and is_near_mark(strokes[at].to, span.to, steps)
+  }
+
+  spec under_sensor = mounted - direction * cell
+  claim sees_paint(ring.sensors, ring.cells, direction, sensor) == any stroke in strokes {
+    is_on_the_way(stroke.from, under_sensor, stroke.to, steps * cell)
+  }
+
+  spec home = sensor * (steps / ring.sensors)
+  prove every at, span in layout.arcs {
+    is_on_the_way(strokes[at].from, under_sensor, strokes[at].to, steps * cell)
+      == arcs.covers(span.arc, (home - direction).floor_mod(steps))
+  } by {
+    spec (before, mark) = (cell_before(span.arc, steps), layout.sensors[sensor])
+    rounding_adds_up(span.from, before, mark, sensor, ring.sensors, steps, diameter)
+    rounding_adds_up(span.to, span.arc.last, mark, sensor, ring.sensors, steps, diameter)
+    stroke_is_seen(span.arc, strokes[at], steps, cell, mounted, home, direction, 0)
+  }
+}
+
+// This many grains are within half a millimeter of the mark.
+spec fn is_near_mark(place: Int, mark: Int, steps: Int) -> Bool {
+  2 * (place - grains(mark, steps)).abs() <= grains(1, steps)
+}

@@ -75,13 +75,14 @@ proof fn sensor_reads_right(
   spec home = sensor * (steps / ring.sensors)
   spec here = (home - direction).floor_mod(steps)
   spec next = (home - direction - 1).floor_mod(steps)
-  spec mounted = layout.sensors[sensor]
-  spec at = grains(mounted, steps) - direction * cell_grains(diameter) - past
+  spec mounted = grains(layout.sensors[sensor], steps)
+  spec at = mounted - direction * cell_grains(diameter) - past
   prove every span in layout.arcs {
     span.has(at, steps, diameter) == arcs.covers(span.arc, here)
       or (past > 0 and span.has(at, steps, diameter) == arcs.covers(span.arc, next))
   } by {
-    span_is_seen(span, steps, diameter, mounted, home, direction, past)
+    spec stroke = Stroke { from: grains(span.from, steps), to: grains(span.to, steps) }
+    stroke_is_seen(span.arc, stroke, steps, cell_grains(diameter), mounted, home, direction, past)
   }
 
   // Two arcs never touch, so if both cells are painted, one arc has them both.
@@ -90,33 +91,33 @@ proof fn sensor_reads_right(
   }
 }
 
-// A sensor that stands for the cell `home` is mounted at this mark.
-proof fn span_is_seen(
-  span: Span,
+// A sensor that stands for the cell `home` is mounted this many grains from north.
+proof fn stroke_is_seen(
+  arc: Arc,
+  stroke: Stroke,
   steps: Int,
-  diameter: Length,
+  cell: Int,
   mounted: Int,
   home: Int,
   direction: Int,
   past: Int,
 ) {
-  spec (before, last, cell) = (cell_before(span.arc, steps), span.arc.last, cell_grains(diameter))
+  spec (before, last) = (cell_before(arc, steps), arc.last)
+  spec from_extra = stroke.from - mounted - (before - home) * cell
+  spec to_extra = stroke.to - mounted - (last - home) * cell
 
-  require span.arc.first < steps, last < steps, before != last, 0 <= past < cell
-  require lengths.is_past_cells(span.from - mounted, before - home, steps, diameter)
-  require lengths.is_past_cells(span.to - mounted, last - home, steps, diameter)
+  require arc.first < steps, last < steps, before != last, 0 <= past < cell
+  require 0 < from_extra < cell, 0 < to_extra < cell
 
-  spec at = grains(mounted, steps) - direction * cell - past
-  spec is_seen = span.has(at, steps, diameter)
-  claim is_seen == arcs.covers(span.arc, (home - direction).floor_mod(steps))
-    or (past > 0 and is_seen == arcs.covers(span.arc, (home - direction - 1).floor_mod(steps)))
+  spec at = mounted - direction * cell - past
+  spec is_seen = is_on_the_way(stroke.from, at, stroke.to, steps * cell)
+  claim is_seen == arcs.covers(arc, (home - direction).floor_mod(steps))
+    or (past > 0 and is_seen == arcs.covers(arc, (home - direction - 1).floor_mod(steps)))
 
-  spec from_extra = grains(span.from - mounted, steps) - (before - home) * cell
-  spec to_extra = grains(span.to - mounted, steps) - (last - home) * cell
   spec into = home - direction - before
   cells_on_the_way(into, last - before, from_extra, to_extra, past, cell, steps)
-  cell_is_covered(span.arc, home - direction, steps)
-  cell_is_covered(span.arc, home - direction - 1, steps)
+  cell_is_covered(arc, home - direction, steps)
+  cell_is_covered(arc, home - direction - 1, steps)
 }
 
 proof fn cell_is_covered(arc: Arc, cell: Int, steps: Int) {
@@ -189,4 +190,23 @@ proof fn order_does_not_matter(edges: [Mark], sorted: [Mark], diameter: Length, 
   claim are_all_apart(edges, diameter, hundredths) == are_all_apart(sorted, diameter, hundredths)
 
   permutation_all_pairs(edges, sorted, (a, b) => lengths.are_apart(a, b, diameter, hundredths))
+}
+
+// An edge and a sensor are a whole number of cells and a half apart, give or take 1 mm of rounding.
+proof fn rounding_adds_up(
+  edge: Int,
+  cell: Int,
+  mounted: Int,
+  sensor: Size,
+  sensors: Size,
+  steps: Size,
+  diameter: Length,
+) {
+  require sensors > 0, steps > 0, steps % sensors == 0, cell >= 0
+  require is_nearest_mark(edge, 2 * cell + 1, 2 * steps, diameter)
+  require is_nearest_mark(mounted, sensor, sensors, diameter)
+
+  spec half_cells = 2 * (cell - sensor * (steps / sensors)) + 1
+  claim (2 * grains(edge - mounted, steps) - half_cells * cell_grains(diameter)).abs()
+    <= 2 * grains(1, steps)
 }
