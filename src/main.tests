@@ -346,7 +346,7 @@ table Refusal | arguments: Str                       | message: Str {
   too_wide    | "9 360 --stripe 10 --budget 0"       | "with 9 evenly spaced sensors and 360 directions, there can't be a ring whose stripes are all at least 10 cells wide. Try --stripe widest."
   too_long    | "4 8 --diameter 20 --stripe 23.57mm" | "with 4 evenly spaced sensors and 8 directions, there can't be a ring whose stripes are all at least 4 cells wide. Try --stripe widest."
   vast        | "1 2 --stripe 99999999999999999999"  | "with 1 sensor and 2 directions, there can't be a ring whose stripes are all at least 99999999999999999999 cells wide. Try --stripe widest."
-  both        | "9 16 --stripe 10"                   | "with 9 evenly spaced sensors, the number of directions has to be a multiple of 18. Numbers of sensors that give 16: 8."
+  both        | "9 16 --stripe 10"                   | "with 9 evenly spaced sensors, the number of directions has to be a multiple of 18. No number of sensors up to 12 gives 16 with stripes that wide."
 }
 
 test "says why no ring exists" with scenarios {
@@ -354,6 +354,25 @@ test "says why no ring exists" with scenarios {
   stderr = "weathervane: no such ring exists: {refusal.message}\n"
   with_tool(() => {
     expect run_command(refusal.arguments) == CommandResult { exit_code: 1, stderr }
+  })
+}
+
+table Advice  | arguments: Str                        | sentence: Str {
+  in_cells    | "8 360 --stripe 10"                   | "Numbers of sensors that may give 360 with stripes that wide: 10, 12."
+  one_cell    | "8 360 --stripe 1"                    | "Numbers of sensors that may give 360 with stripes that wide: 9, 10, 12."
+  a_length    | "8 360 --diameter 100 --stripe 10mm"  | "Numbers of sensors that may give 360 with stripes that wide: 12."
+  too_long    | "8 360 --diameter 100 --stripe 11mm"  | "No number of sensors up to 12 gives 360 with stripes that wide."
+  vast        | "8 360 --stripe 99999999999999999999" | "No number of sensors up to 12 gives 360 with stripes that wide."
+  none_anyway | "8 361 --stripe 10"                   | "No number of sensors up to 12 gives 361."
+  widest      | "8 360 --stripe widest"               | "Numbers of sensors that give 360: 9, 10, 12."
+}
+
+test "doesn't advise fewer sensors than a stripe has cells" with scenarios {
+  advised = each(Advice.all)
+  stderr = "weathervane: no such ring exists: with 8 evenly spaced sensors, there can be at most "
+    + "224 directions. {advised.sentence}\n"
+  with_tool(() => {
+    expect run_command(advised.arguments) == CommandResult { exit_code: 1, stderr }
   })
 }
 
