@@ -376,6 +376,30 @@ test "doesn't advise fewer sensors than a stripe has cells" with scenarios {
   })
 }
 
+test "advises just the numbers of sensors that wouldn't be refused without a search" (
+  a: u8,
+  b: u8,
+  c: u8,
+  is_length: Bool,
+) with scenarios {
+  directions = 2 * (1 + Int(a) % 12) * (1 + Int(b) % 30)
+  width = 1 + Int(c) % 14
+
+  // A cell is about 3 mm long, and a budget of 0 allows no search.
+  stripe = if is_length { "{3 * width}mm" } else { "{width}" }
+  request = "{directions} --diameter {directions} --stripe {stripe} --budget 0"
+  with_tool(() => {
+    var worth_trying = List<Int>()
+    for sensors in 1..=max_sensors {
+      if run_command("{sensors} {request}").exit_code == 3 { worth_trying.push(sensors) }
+    }
+
+    // Two sensors never work, so they always get advice.
+    sentence = run_command("2 {request}").stderr.cut_text(". ").1 else panic("it has two")
+    expect numbers_in(sentence.cut(':').1 else "") == worth_trying
+  })
+}
+
 test "says when it gives up" with scenarios {
   stderr = "weathervane: gave up after 100 search steps. A larger --budget may find a ring.\n"
   with_tool(() => {
