@@ -25,6 +25,7 @@
 12. A design with `--tape` has the same ring, table and count of steps as the one without it.
 13. From the second diameter that I'm advised, every direction reads right at its exact angle, even
     with each edge and sensor up to half a millimeter off its mark.
+14. The advice leaves out no number of sensors that would work.
 
 ## Other rules
 - Sensors are spaced evenly around the whole circle. Bunched ones aren't wanted, so rules 6 and 9

@@ -171,14 +171,31 @@ fn search_on(
   :found(Design { ring, steps })
 }
 
-// Returns the numbers of sensors that counting doesn't rule out for this many directions.
-pub fn suitable_sensor_counts(directions: Int) -> List<SensorCount> {
+// Returns the numbers of sensors that counting doesn't rule out for these directions and stripes.
+pub fn suitable_sensor_counts(directions: Int, wanted: Width = :any_width) -> List<SensorCount> {
+  require directions > 0
   claim every sensors in 1..=max_sensors {
-    result.has(sensors) or counting.has_no_ring(sensors, directions)
+    result.has(sensors)
+      or counting.has_no_ring(sensors, directions)
+      or (wanted is :at_least(cells) and has_no_wide_ring(sensors, directions, cells.value()))
   }
 
   counts = List.filled_by(max_sensors, at => SensorCount(at + 1))
-  counts.filter(sensors => counting.obstacle(sensors, directions) is none)
+  counts.filter(sensors => is_suitable(sensors, directions, wanted))
+}
+
+fn is_suitable(sensors: SensorCount, directions: Int, wanted: Width) -> Bool {
+  require directions > 0
+  claim result
+    or counting.has_no_ring(sensors, directions)
+    or (wanted is :at_least(cells) and has_no_wide_ring(sensors, directions, cells.value()))
+
+  if counting.obstacle(sensors, directions) is not none { return false }
+  :at_least(cells) = wanted else return true
+  if cells.to_u64() is some(width) and width <= sensors { return true }
+
+  proof wide_rings.none_wider_than_sensors(sensors, directions, cells.value())
+  false
 }
 
 // The chain's readings become the first directions, and between them the sensors see every cell

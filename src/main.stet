@@ -233,7 +233,8 @@ fn report_no_design(options: Options, reason: NoDesign) -> u8 {
   match reason {
     :impossible(obstacle) => {
       why = explain(options.sensors, obstacle)
-      report_error(exit_impossible, "no such ring exists: {why}. {advice(options.directions)}")
+      hint = advice(options.directions, options.width())
+      report_error(exit_impossible, "no such ring exists: {why}. {hint}")
     }
     :too_wide => {
       rings = "{with_sensors(options.sensors)} and {options.directions} directions"
@@ -285,13 +286,18 @@ fn explain(sensors: SensorCount, obstacle: Obstacle) -> Text {
   }
 }
 
-fn advice(directions: DirectionCount) -> Text {
-  counts = designer.suitable_sensor_counts(directions).map(sensors => "{sensors}")
+fn advice(directions: DirectionCount, wanted: Width) -> Text {
+  is_about_stripes =
+    wanted is :at_least(_) and not designer.suitable_sensor_counts(directions).is_empty()
+  goal = if is_about_stripes { "{directions} with stripes that wide" } else { "{directions}" }
+  counts = designer.suitable_sensor_counts(directions, wanted).map(sensors => "{sensors}")
   if counts.is_empty() {
-    return "No number of sensors up to {max_sensors} gives {directions}."
+    return "No number of sensors up to {max_sensors} gives {goal}."
   }
 
-  "Numbers of sensors that give {directions}: {counts.join(", ")}."
+  // Only a search could tell whether the stripes fit.
+  give = if is_about_stripes { "may give" } else { "give" }
+  "Numbers of sensors that {give} {goal}: {counts.join(", ")}."
 }
 
 fn report_error(exit_code: u8, message: Str) -> u8 {
