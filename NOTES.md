@@ -14,12 +14,13 @@
 4. If I paint the ring and mount the sensors as printed, I get the readings in the printed table,
    for just the numbers of sensors and directions that I asked for.
 5. The search never takes more steps than its budget, and says when it gives up.
-6. I'm only told that no ring exists when none does.
+6. I'm only told that no ring exists when no ring of whole, equal cells does.
 7. If the tool reports success, it has written the whole design, and no part of it twice.
 8. No stripe of a printed ring is narrower than I asked, or than its third line says. A stripe is a
    painted arc or a gap between arcs, including one that crosses 0. With `--tape`, its millimeters
    are those between its two printed marks, on a circle of pi times the diameter, unrounded.
-9. I'm only told that no ring is that wide, or that none is wider, when that's true.
+9. I'm only told that no ring is that wide, or that none is wider, when that's true of rings of
+   whole, equal cells.
 10. Rings with wide stripes keep all of these rules, and one budget covers the whole run.
 11. Every mark of `--tape` is within half a millimeter of its exact place.
 12. A design with `--tape` has the same ring, table and count of steps as the one without it.
@@ -28,8 +29,8 @@
 14. The advice leaves out no number of sensors that would work.
 
 ## Other rules
-- Sensors are spaced evenly around the whole circle. Bunched ones aren't wanted, so rules 6 and 9
-  leave them out.
+- Sensors are spaced evenly around the whole circle. Bunched ones aren't wanted, so rules 6, 9 and
+  14 leave them out.
 - A request that counting rules out is refused at once, whatever the budget. That refusal comes
   before any about stripes, and a wrong command line comes before both.
 - If the ring that I'd get without `--stripe` is wide enough, I get that ring and its count of steps.
