@@ -1,10 +1,12 @@
 # Notes
 
-## Open question
+## Open questions
 - Should a stripe be measured between its printed angles too? Without `--tape`, its length is the
-  exact ring's, and rounding the angles can take off a thousandth of a degree, which is under 0.09 mm
-  on the largest ring. `7 14 --diameter 10000` says 6731.98 mm, and its angles are 6731.91 mm apart.
-  The tickets only ask for that with `--tape`.
+  exact ring's, and rounding the angles can take off a thousandth of a degree, or up to 0.09 mm.
+  `7 14 --diameter 10000` says 6731.98 mm, and its angles are 6731.91 mm apart.
+- Should "Any --diameter from 230 works" allow for a `--stripe` in millimeters? It's worded as the
+  ticket asks, but `9 360 --stripe 4.01mm --tape` gets that advice at 100, and is then refused at
+  230 for a stripe of 4.00 mm.
 
 ## Rules that must always hold
 1. Turning the ring one step changes exactly one sensor, including the step that completes the
@@ -40,9 +42,9 @@
   settles every request.
 - Widths and lengths are plain digits, with a digit on each side of any point. So `+5`, `.5mm`,
   `4.500mm` and `--diameter 100mm` are wrong command lines.
-- `--tape` is refused just when the vane that's built from its marks would misread some direction,
-  with the wind at that direction's exact angle. A sensor that's right on an edge there counts as
-  misreading. No other ring is tried, by rule 12, and finer marks aren't wanted.
+- A ring is too small for `--tape` just when the vane that's built from its marks would misread some
+  direction, with the wind at that direction's exact angle. A sensor that's right on an edge there
+  counts as misreading. No other ring is tried, by rule 12, and finer marks aren't wanted.
 - That refusal exits with 2, but it depends on the ring, so it comes after the search and its
   refusals. It names the least whole diameters at which cells are over 2 mm, which is always enough,
   and over 4 mm. Some smaller ones work too.
