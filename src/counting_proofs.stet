@@ -80,8 +80,6 @@ proof fn turning_rotates(
   require paint.size == sensors * gap, 0 <= direction < paint.size
   claim gap_rotates(sensors, gap, readings, direction)
 
-  prove 0 < gap <= paint.size
-
   spec before = readings[direction]
   spec after = readings[later(direction, gap, paint.size)]
   prove every sensor in 0..sensors {

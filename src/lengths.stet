@@ -81,8 +81,10 @@ proof fn no_fraction_is_so_close(top: Int, bottom: Int) {
   // a bottom of at least the sum of theirs.
   spec above_lower = 574_364_584_667 * top - 1_804_419_559_672 * bottom
   spec below_upper = 1_783_366_216_531 * bottom - 567_663_097_408 * top
+
+  // This holds because the two fractions are neighbors.
   prove bottom == 567_663_097_408 * above_lower + 574_364_584_667 * below_upper
-  prove above_lower >= 1
+  prove above_lower >= 1  // It's above the lower one, so it can't be below the upper one.
   prove below_upper <= 0
 }
 

@@ -20,10 +20,8 @@ pub proof fn places_differ(a: Reading, b: Reading, sensors: SensorCount) {
   require rotations(a, sensors) == rotations(b, sensors)
   claim a == b
 
-  has_right_place(places, a, sensors)
-
-  // Both readings are the one that's listed for this place.
-  has_right_place(places, b, sensors)
+  has_right_place(places, a, sensors)  // This is the reading that's listed for the place.
+  has_right_place(places, b, sensors)  // So is this.
 }
 
 proof fn has_right_place(tested: TestedPlaces, reading: Reading, sensors: SensorCount) {

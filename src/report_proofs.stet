@@ -28,6 +28,7 @@ proof fn arc_is_right(arc: arcs.Arc, cells: Cells, from: Int, to: Int) {
       if is_in_cell(at, cell, cells.size) { is_between(from, at, to) == arcs.covers(arc, cell) }
     }
   } by {
+    // Rounding moves an edge by less than the margin that `is_in_cell` leaves.
     angles.edges_enclose_arc(arc, cells.size, from, to, cell, at)
   }
 }

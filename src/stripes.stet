@@ -25,12 +25,13 @@ pub fn narrowest(cells: Cells) -> Size {
     invariant width == cells.size or not are_at_least(paint, width + 1)
 
     before = if cell == 0 { cells.size - 1 } else { cell - 1 }
-    prove is_edge(paint, cell) == (cells.is_painted(cell) != cells.is_painted(before))
     if cells.is_painted(cell) == cells.is_painted(before) { continue }
 
     if edges is some(seen) {
-      // The nearest edges are the last one behind, and the first one around the circle.
+      // The nearest edge behind is the last one.
       prove not are_apart(paint, seen.last, cell, cell - seen.last + 1)
+
+      // The nearest one around the circle is the first.
       prove not are_apart(paint, seen.first, cell, seen.first + cells.size - cell + 1)
       width = min(width, min(cell - seen.last, seen.first + cells.size - cell))
     }

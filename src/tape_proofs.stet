@@ -188,8 +188,6 @@ proof fn long_cells_absorb_rounding(
 proof fn order_does_not_matter(edges: [Mark], sorted: [Mark], diameter: Length, hundredths: Int) {
   require is_permutation(edges, sorted)
   claim are_all_apart(edges, diameter, hundredths) == are_all_apart(sorted, diameter, hundredths)
-
-  permutation_all_pairs(edges, sorted, (a, b) => lengths.are_apart(a, b, diameter, hundredths))
 }
 
 // An edge and a sensor are a whole number of cells and a half apart, give or take 1 mm of rounding.
