@@ -6,141 +6,31 @@ import ./necklaces
 
 fn with_tool(scene: fn()) { scenarios.run(main, autostart: false, scene) }
 
-const three_sensors = """
-  3 sensors, 6 directions, 60.000 degrees apart
-  Found in 2 search steps. All angles run clockwise, as seen from above.
+const designs = embed "../test/designs/"
 
-  RING
-  It turns with the vane. Cell 0 is centered under the pointer, and # is paint.
-  cell  degrees
-     0    0.000  ##...#
-
-  ARCS TO PAINT
-  Paint clockwise between these angles from the pointer. An arc may cross 0.
-     from       to
-  270.000   90.000
-
-  SENSORS
-  Fix them to the mast, at these angles from north. A sensor reads 1 over paint.
-  sensor  degrees
-       0    0.000
-       1  120.000
-       2  240.000
-
-  DECODING TABLE
-  Sensor 0 is the rightmost digit. A reading that isn't listed means a fault.
-  reading  direction  degrees
-      001          0    0.000
-      010          2  120.000
-      011          1   60.000
-      100          4  240.000
-      101          5  300.000
-      110          3  180.000
-
-  """
+fn saved_design(name: Str) -> Text {
+  file = designs.first_where(design => design.0 == "{name}.txt") else panic("it's in test/designs")
+  file.1.utf8() else panic("it's ASCII")
+}
 
 test "prints a whole design" with scenarios {
+  (arguments, name) = each(
+    ("1 2", "1_2"),
+    ("3 6", "3_6"),
+    ("5 30", "5_30"),
+    ("8 16 --diameter 100", "8_16_diameter_100"),
+    ("7 14 --diameter 10000", "7_14_diameter_10000"),  // Its rounded angles are 0.07 mm closer.
+    ("5 10 --stripe widest --budget 2", "5_10_widest_budget_2"),
+  )
   with_tool(() => {
-    expect run_command("3 6") == CommandResult { stdout: three_sensors }
+    expect run_command(arguments) == CommandResult { stdout: saved_design(name) }
   })
 }
-
-const compass = """
-  8 sensors, 16 directions, 22.500 degrees apart
-  Found in 2 search steps. All angles run clockwise, as seen from above.
-  Narrowest stripe: 3 cells, 67.500 degrees, 58.90 mm.
-
-  RING
-  It turns with the vane. Cell 0 is centered under the pointer, and # is paint.
-  cell  degrees
-     0    0.000  ##.............#
-
-  ARCS TO PAINT
-  Paint clockwise between these angles from the pointer. An arc may cross 0.
-     from       to
-  326.250   33.750
-
-  SENSORS
-  Fix them to the mast, at these angles from north. A sensor reads 1 over paint.
-  sensor  degrees
-       0    0.000
-       1   45.000
-       2   90.000
-       3  135.000
-       4  180.000
-       5  225.000
-       6  270.000
-       7  315.000
-
-  DECODING TABLE
-  Sensor 0 is the rightmost digit. A reading that isn't listed means a fault.
-   reading  direction  degrees
-  00000001          0    0.000
-  00000010          2   45.000
-  00000011          1   22.500
-  00000100          4   90.000
-  00000110          3   67.500
-  00001000          6  135.000
-  00001100          5  112.500
-  00010000          8  180.000
-  00011000          7  157.500
-  00100000         10  225.000
-  00110000          9  202.500
-  01000000         12  270.000
-  01100000         11  247.500
-  10000000         14  315.000
-  10000001         15  337.500
-  11000000         13  292.500
-
-  """
-
-test "a diameter adds a line about the narrowest stripe" with scenarios {
-  with_tool(() => {
-    expect run_command("8 16 --diameter 100") == CommandResult { stdout: compass }
-  })
-}
-
-const four_sensors = """
-  4 sensors, 8 directions, 45.000 degrees apart
-  Found in 2 search steps. All angles run clockwise, as seen from above.
-  Narrowest stripe: 3 cells, 135.000 degrees, 23.56 mm.
-
-  RING
-  It turns with the vane. Cell 0 is centered under the pointer, and # is paint.
-  cell  degrees
-     0    0.000  ##.....#
-
-  ARCS TO PAINT
-  Paint clockwise between these angles from the pointer. An arc may cross 0.
-     from       to
-  292.500   67.500
-
-  SENSORS
-  Fix them to the mast, at these angles from north. A sensor reads 1 over paint.
-  sensor  degrees
-       0    0.000
-       1   90.000
-       2  180.000
-       3  270.000
-
-  DECODING TABLE
-  Sensor 0 is the rightmost digit. A reading that isn't listed means a fault.
-  reading  direction  degrees
-     0001          0    0.000
-     0010          2   90.000
-     0011          1   45.000
-     0100          4  180.000
-     0110          3  135.000
-     1000          6  270.000
-     1001          7  315.000
-     1100          5  225.000
-
-  """
 
 test "a length asks for the fewest cells that reach it" with scenarios {
   with_tool(() => {
     expect run_command("4 8 --diameter 20 --stripe 23.56mm")
-      == CommandResult { stdout: four_sensors }
+      == CommandResult { stdout: saved_design("4_8_diameter_20") }
     expect run_command("4 8 --diameter 20 --stripe 23.57mm") == run_command("4 8 --stripe 4")
     expect run_command("9 360 --diameter 100 --stripe 4.5mm")
       == run_command("9 360 --diameter 100 --stripe 6")
@@ -149,7 +39,7 @@ test "a length asks for the fewest cells that reach it" with scenarios {
 
 test "says when no ring is wider" with scenarios {
   lines = "Narrowest stripe: 3 cells, 180.000 degrees, 157.07 mm.\nNo ring has wider stripes.\n"
-  stdout = three_sensors.replace("above.\n", "above.\n{lines}")
+  stdout = saved_design("3_6").replace("above.\n", "above.\n{lines}")
   with_tool(() => {
     expect run_command("3 6 --stripe widest --diameter 100") == CommandResult { stdout }
   })
@@ -239,6 +129,7 @@ test "a tape changes the marks and the third line's length, and nothing else" wi
 test "refuses a tape whose marks give a shorter stripe than was asked" with scenarios {
   (arguments, shortest) = each(
     ("9 360 --stripe 4.8mm --diameter 280", "4.00"),
+    ("9 360 --stripe 4.01mm --diameter 230", "4.00"),    // This is an advised diameter.
     ("3 6 --diameter 100 --stripe 157.01mm", "157.00"),  // This is a gap.
     ("8 16 --diameter 100 --stripe 58.16mm", "58.15"),   // This arc crosses 0.
   )
@@ -401,9 +292,11 @@ test "advises just the numbers of sensors that wouldn't be refused without a sea
 }
 
 test "says when it gives up" with scenarios {
-  stderr = "weathervane: gave up after 100 search steps. A larger --budget may find a ring.\n"
+  (arguments, spent) =
+    each(("12 3960 --budget 100", "100 search steps"), ("9 360 --budget 1", "1 search step"))
+  stderr = "weathervane: gave up after {spent}. A larger --budget may find a ring.\n"
   with_tool(() => {
-    expect run_command("12 3960 --budget 100") == CommandResult { exit_code: 3, stderr }
+    expect run_command(arguments) == CommandResult { exit_code: 3, stderr }
   })
 }
 
@@ -422,6 +315,12 @@ test "refuses a wrong command line" with scenarios {
   with_tool(() => {
     refused = run_command(arguments)
     expect refused.exit_code == 2 and refused.stdout == ""
+  })
+}
+
+test "says how many sensors there may be" with scenarios {
+  with_tool(() => {
+    expect run_command("13 26").stderr.contains("SENSORS must be 1 to 12")
   })
 }
 
