@@ -3,6 +3,8 @@ import math
 import system { FakeEnv, FakeLog }
 import server/scenarios { CommandResult, run_command }
 import ./necklaces
+import ./printouts { Section, printout, rows, section }
+import ./requests { usual_design }
 
 fn with_tool(scene: fn()) { scenarios.run(main, autostart: false, scene) }
 
@@ -73,28 +75,9 @@ test "rounds the degrees to the nearest, and the millimeters down" with scenario
   })
 }
 
-const three_marks = """
-  ARCS TO PAINT
-  Paint clockwise between these millimeters from the pointer. An arc may cross 0.
-     from       to
-      236       79
-
-  SENSORS
-  Fix them to the mast, at these millimeters from north. A sensor reads 1 over paint.
-  sensor       mm
-       0        0
-       1      105
-       2      209
-  """
-
-fn sections(printed: Str) -> List<Str> { printed.split_text("\n\n").list() }
-
 test "a tape gives the arcs and the sensors in millimeters" with scenarios {
+  stdout = saved_design("3_6_diameter_100_tape")
   with_tool(() => {
-    plain = run_command("3 6 --diameter 100").stdout
-    stdout = plain
-      .replace(sections(plain)[2..4].join("\n\n"), three_marks)
-      .replace("157.07 mm", "157.00 mm as marked")
     expect run_command("3 6 --diameter 100 --tape") == CommandResult { stdout }
     expect run_command("3 6 --diameter 100 --stripe 157mm --tape") == CommandResult { stdout }
   })
@@ -116,13 +99,15 @@ test "a tape changes the marks and the third line's length, and nothing else" wi
     printed = run_command(taped.arguments)
     expect printed.exit_code == 0 and printed.stderr == ""
 
-    plain = run_command(taped.arguments.replace(" --tape", ""))
-    [summary, drawing, arcs, sensors, table] = sections(printed.stdout) else panic("it has five")
-    exact = plain.stdout.lines()[2].cut_last(',').1 else panic("it ends with a length")
-    expect summary == sections(plain.stdout)[0].replace(exact, " {taped.shortest} mm as marked.")
-    expect drawing == sections(plain.stdout)[1] and table == sections(plain.stdout)[4]
-    expect arcs.lines()[3..].map(row => row.words().list().join(" ")).join(", ") == taped.arcs
-    expect sensors.lines()[3..].map(row => row.cut_last(' ').1 else "").join(" ") == taped.sensors
+    plain = run_command(taped.arguments.replace(" --tape", "")).stdout
+    exact = plain.lines()[2].cut_last(',').1 else panic("it ends with a length")
+    expected = plain.replace(exact, " {taped.shortest} mm as marked.")
+    for same in [Section.summary, :drawing, :decoding] {
+      expect section(printed.stdout, same) == section(expected, same)
+    }
+
+    expect rows(printed.stdout, :arcs).map(row => row.join(" ")).join(", ") == taped.arcs
+    expect rows(printed.stdout, :sensors).map(row => row[1]).join(" ") == taped.sensors
   })
 }
 
@@ -176,12 +161,13 @@ fn numbers_in(text: Str) -> List<Int> {
   text.words().filter_map(word => word.trim_suffix(",").trim_suffix(".").to_int())
 }
 
+fn mark(word: Str) -> Int { word.to_int() else panic("it's a mark") }
+
 // Returns how near a sensor comes to an edge, in millimeters, in any direction's exact wind.
 fn clearance(printed: Str, cell: F64) -> F64 {
-  [_, _, arcs, sensors, _] = sections(printed) else panic("it has five")
-  edges = arcs.lines()[3..].flat_map(row => numbers_in(row))
+  edges = rows(printed, :arcs).flat_map(row => row.map(word => mark(word)))
   var nearest = cell
-  for mounted in sensors.lines()[3..].map(row => numbers_in(row)[1]) {
+  for mounted in rows(printed, :sensors).map(row => mark(row[1])) {
     for edge in edges {
       cells_apart = F64(mounted - edge) / cell
       nearest = min(nearest, (cells_apart - cells_apart.round()).abs() * cell)
@@ -391,18 +377,12 @@ FlakyOutput is Stdout {
   }
 }
 
-fn report_for(sensors: SensorCount, directions: Int) -> List<u8> {
-  var text = List<u8>()
-  report.write(designer.design(sensors, directions, 20_000), piece => text.extend(piece))
-  text
-}
-
 test "a pipe's next reader gets nothing twice"
     with Env = FakeEnv { arguments: ["9", "360"] },
       Log = FakeLog.new(),
       Stdout = FlakyOutput { room: 4096, reason: :closed } {
   exit_code = main()
-  expect Stdout.out.size == 4096 and Stdout.out == report_for(9, 360)[..4096]
+  expect Stdout.out.size == 4096 and Stdout.out == printout(usual_design(9, 360)).bytes[..4096]
   expect exit_code == 141
 }
 
@@ -411,7 +391,7 @@ test "wherever a write fails, the output stops there and the exit code says so"
       Log = FakeLog.new(),
       Stdout = FlakyOutput { room: none, reason: :other } {
   // The report is written in pieces of 8,192 bytes.
-  whole = report_for(9, 504)
+  whole = printout(usual_design(9, 504)).into_bytes()
   room = each(0, 1, 8191, 8192, 8193, 16_384, whole.size - 1)
   reason: system.FsError = each(:closed, :full, :too_large, :busy, :other)
   Stdout.room = room

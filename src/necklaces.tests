@@ -1,3 +1,5 @@
+import ./requests { most_directions }
+
 expect usable_necklaces(1) == [0, 1]
 expect usable_necklaces(4) == [0b0001, 0b0011, 0b0111]
 
@@ -26,7 +28,7 @@ test "a reading's necklace is the smallest rotation of its digits, unless its ro
 
 // From 9 sensors up, these are the longest necklace codes that Etzion and Paterson published.
 test "the longest chains give the known numbers of directions" {
-  for at, directions in [2, 0, 6, 8, 30, 48, 126, 224, 504, 960, 2046, 3960] {
+  for at, directions in most_directions {
     sensors = at + 1
     expect sensors * longest_chain(sensors) == directions
   }

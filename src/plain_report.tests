@@ -7,8 +7,8 @@ import ./readings { SensorCount }
 const cells_per_row = 60
 
 // `tape` is the diameter in millimeters, if the marks are for a tape measure.
-pub fn describe(sensors: SensorCount, directions: Size, tape: F64? = none) -> Text {
-  attempt = plain_search.find_chain(sensors, directions / sensors, 20_000)
+pub fn describe(sensors: SensorCount, directions: Size, budget: Size, tape: F64? = none) -> Text {
+  attempt = plain_search.find_chain(sensors, directions / sensors, budget)
   :found(chain) = attempt.outcome else panic("the request has a ring")
   cells = paint(chain, sensors, directions)
   sections = [

@@ -1,33 +1,20 @@
 // These tests build a weathervane from nothing but the printed text, and turn it in the wind.
 import crc
-import ./designer
 import ./model
-import ./necklaces
 import ./plain_report
-
-fn describe(design: Design, layout: Layout? = none) -> Text {
-  var printed = List<u8>()
-  write(design, piece => printed.extend(piece), :left_out, layout)
-  printed.into_text() else panic("it's ASCII")
-}
+import ./printouts { printout, rows }
+import ./requests { directions_for, enough_steps, for_each_request, most_directions, usual_design }
 
 // Angles are in thousandths of a degree.
 const full_turn = 360_000
 
 fn angle(text: Str) -> Int { text.replace(".", "").to_int() else panic("it's an angle") }
 
-// Returns the words of each row in a section, below its three lines of headings.
-fn rows(printed: Str, title: Str) -> List<List<Str>> {
-  section = printed.split_text("\n\n").first_where(text => text.starts_with(title))
-    else panic("the section is printed")
-  section.lines()[3..].map(line => line.words().list())
-}
-
 // `paint` has an item for each thousandth of a degree around the ring.
 type Vane { paint: List<Bool>, arc_count: Size, sensors: List<Int> }
 
 fn Vane.new(printed: Str) -> Vane {
-  arcs_to_paint = rows(printed, "ARCS TO PAINT")
+  arcs_to_paint = rows(printed, :arcs)
   var paint = List.filled(full_turn, false)
   for row in arcs_to_paint {
     (from, to) = (angle(row[0]), angle(row[1]))
@@ -39,7 +26,7 @@ fn Vane.new(printed: Str) -> Vane {
     }
   }
 
-  sensors = rows(printed, "SENSORS").map(row => angle(row[1]))
+  sensors = rows(printed, :sensors).map(row => angle(row[1]))
   Vane { paint, arc_count: arcs_to_paint.size, sensors }
 }
 
@@ -59,20 +46,12 @@ fn is_nearest(at: Int, parts: Int, whole: Int) -> Bool {
   2 * (at * whole - parts * full_turn).abs() <= whole
 }
 
-// There are only 367 requests that have a ring, so this tries them all.
-fn with_printed_designs(check: fn(Str, Size, Size)) {
-  sensors = SensorCount(each(1, 3, 4, 5, 6, 7, 8, 9, 10, 11, 12))
-  for length in 2..=necklaces.longest_chain(sensors) by 2 {
-    directions = sensors * length
-    check(describe(designer.design(sensors, directions, 20_000)), sensors, directions)
-  }
-}
-
 test "a vane that's built as printed gives the table's reading across each direction" {
   set_time_limit(120s)
-  with_printed_designs((printed, sensors, directions) => {
+  for_each_request((sensors, directions) => {
+    printed = printout(usual_design(sensors, directions))
     vane = Vane(printed)
-    table = rows(printed, "DECODING TABLE")
+    table = rows(printed, :decoding)
     expect vane.sensors.size == sensors and table.size == directions
 
     var readings = List.filled<Text>(directions, "")
@@ -96,11 +75,12 @@ test "a vane that's built as printed gives the table's reading across each direc
 
 test "the summary and the sensors are those that were asked for" {
   set_time_limit(120s)
-  with_printed_designs((printed, sensors, directions) => {
+  for_each_request((sensors, directions) => {
+    printed = printout(usual_design(sensors, directions))
     summary = printed.cut('\n').0.words().list()
     expect summary[0] == "{sensors}" and summary[2] == "{directions}"
     expect is_nearest(angle(summary[4]), 1, directions)
-    for sensor, row in rows(printed, "SENSORS") {
+    for sensor, row in rows(printed, :sensors) {
       expect row[0] == "{sensor}" and is_nearest(angle(row[1]), sensor, sensors)
     }
   })
@@ -108,10 +88,11 @@ test "the summary and the sensors are those that were asked for" {
 
 test "the drawing shows the same ring as the arcs" {
   set_time_limit(120s)
-  with_printed_designs((printed, _, directions) => {
+  for_each_request((sensors, directions) => {
+    printed = printout(usual_design(sensors, directions))
     vane = Vane(printed)
     var cell = 0
-    for row in rows(printed, "RING") {
+    for row in rows(printed, :drawing) {
       expect row[0] == "{cell}" and is_nearest(angle(row[1]), cell, directions)
       for symbol in row[2].bytes {
         expect symbol == if vane.is_painted(cell * full_turn / directions) { '#' } else { '.' }
@@ -125,19 +106,20 @@ test "the drawing shows the same ring as the arcs" {
 
 test "every design is printed just as the plain version prints it" {
   set_time_limit(120s)
-  with_printed_designs((printed, sensors, directions) => {
-    expect printed == plain_report.describe(sensors, directions)
+  for_each_request((sensors, directions) => {
+    printed = printout(usual_design(sensors, directions))
+    expect printed == plain_report.describe(sensors, directions, enough_steps)
   })
 }
 
 test "every design is printed for a tape just as the plain version prints it" {
   set_time_limit(120s)
   hundredths = each(252_345, 1_000_000)
-  with_printed_designs((_, sensors, directions) => {
-    design = designer.design(sensors, directions, 20_000)
+  for_each_request((sensors, directions) => {
+    design = usual_design(sensors, directions)
     layout = tape.lay_out(design.ring, Length { hundredths }) else panic("the ring is large")
-    expect describe(design, layout)
-      == plain_report.describe(sensors, directions, F64(hundredths) / 100.0)
+    expect printout(design, layout)
+      == plain_report.describe(sensors, directions, enough_steps, F64(hundredths) / 100.0)
   })
 }
 
@@ -159,10 +141,10 @@ test "test/sweep.sh holds the built program to the text that's tested here" {
   set_time_limit(120s)
   var lines = ""
   for sensors in 1..=max_sensors {
-    most = sensors * necklaces.longest_chain(sensors)
+    most = most_directions[sensors - 1]
     var printed = ""
-    for directions in 2 * sensors..=most by 2 * sensors {
-      printed.add(describe(designer.design(sensors, directions, 20_000)))
+    for directions in directions_for(sensors) {
+      printed.add(printout(usual_design(sensors, directions)))
     }
 
     if most > 0 { lines.add("{sensors} {most} {cksum(printed)}\n") }

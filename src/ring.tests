@@ -1,6 +1,6 @@
 import ./cell_lists { to_cells, to_list }
-import ./designer
 import ./model
+import ./requests { usual_design }
 
 fn cells_of(drawing: Str) -> Cells { to_cells(drawing.bytes.map(symbol => symbol == '#')) }
 
@@ -46,7 +46,7 @@ test "a large ring with a few cells swapped is judged and decoded as the model d
   if directions == 0 { return }
 
   // Swapping a cell with its neighbor moves an edge, or does nothing.
-  var cells = to_list(designer.design(sensors, directions, 20_000).ring.cells)
+  var cells = to_list(usual_design(sensors, directions).ring.cells)
   for cell in swaps { cells.swap(cell % directions, (Int(cell) + 1) % directions) }
 
   checked = Ring.checked(sensors, to_cells(cells))

@@ -1,4 +1,5 @@
 import ./plain_search
+import ./requests { enough_steps }
 
 // The model works on strings of digits, tries every path, and prunes nothing.
 
@@ -65,7 +66,7 @@ test "a budget of just the steps that are needed is enough, and one fewer isn't"
 }
 
 test "a hopeless search stops at its budget" {
-  budget = each(0, 1, 1328, 1329, 20_000)
+  budget = each(0, 1, 1328, 1329, enough_steps)
   expect find_chain(12, 332, budget) == Attempt { outcome: :out_of_budget, steps: budget }
 }
 
@@ -87,7 +88,7 @@ test "gives the plain version's answer for every length, even an odd or excessiv
   set_time_limit(120s)
   sensors = SensorCount(each(1..=12))
   for length in 1..=necklaces.longest_chain(sensors) + 8 {
-    expect_plain_answer(sensors, length, 20_000)
+    expect_plain_answer(sensors, length, enough_steps)
   }
 }
 

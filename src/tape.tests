@@ -1,10 +1,11 @@
 // These tests paint a pipe from rounded marks, and turn it in the wind. They work in floats, and
 // share no arithmetic with the real code.
 import math
-import ./designer
+import ./cell_lists { to_list }
 import ./model
 import ./necklaces
 import ./readings { SensorCount }
+import ./requests { for_each_request, usual_design }
 
 type Pipe { circle: F64, arcs: List<(Int, Int)>, sensors: List<Int> }
 
@@ -77,14 +78,10 @@ fn Pipe.shortest_stripe(self) -> F64 {
   shortest
 }
 
-fn ring_for(sensors: SensorCount, directions: Size) -> Ring {
-  designer.design(sensors, directions, 20_000).ring
-}
-
 // Returns whether the ring was laid out.
 fn check_against_pipe(ring: Ring, hundredths: Int) -> Bool {
   diameter = Length { hundredths }
-  cells = List.filled_by(ring.cells.size, cell => ring.cells.is_painted(cell))
+  cells = to_list(ring.cells)
   positions = List.filled_by(ring.sensors, sensor => sensor * cells.size / ring.sensors)
   table = model.readings_of(cells, positions)
   pipe = Pipe(cells, ring.sensors, diameter)
@@ -104,7 +101,7 @@ fn check_against_pipe(ring: Ring, hundredths: Int) -> Bool {
 test "a small ring is refused just if it would misread, at every diameter" {
   set_time_limit(120s)
   (sensors, directions) = each((1, 2), (3, 6), (4, 8), (5, 10), (5, 30), (6, 24), (8, 16))
-  ring = ring_for(SensorCount(sensors), directions)
+  ring = usual_design(SensorCount(sensors), directions).ring
   for hundredths in 1..=100 * ample_diameter(directions) {
     _ = check_against_pipe(ring, hundredths)
   }
@@ -113,11 +110,12 @@ test "a small ring is refused just if it would misread, at every diameter" {
 test "a ring whose cells are 1 to 3 mm is refused just if it would misread" (a: u8, b: u8, c: u16) {
   sensors = SensorCount(3 + a % 10)
   directions = 2 * sensors * (1 + b % min(necklaces.longest_chain(sensors) / 2, 20))
-  _ = check_against_pipe(ring_for(sensors, directions), 32 * directions + c % (64 * directions))
+  ring = usual_design(sensors, directions).ring
+  _ = check_against_pipe(ring, 32 * directions + c % (64 * directions))
 }
 
 test "every degree needs a pipe of about 220 mm" {
-  ring = ring_for(9, 360)
+  ring = usual_design(9, 360).ring
   expect ample_diameter(360) == 230
   for millimeters in [100, 200, 210] { expect not check_against_pipe(ring, 100 * millimeters) }
   for millimeters in [219, 230, 10_000] { expect check_against_pipe(ring, 100 * millimeters) }
@@ -125,11 +123,10 @@ test "every degree needs a pipe of about 220 mm" {
 
 test "every ring can be laid out at its ample diameter" {
   set_time_limit(120s)
-  sensors = SensorCount(each(1, 3, 4, 5, 6, 7, 8, 9, 10, 11, 12))
-  for length in 2..=necklaces.longest_chain(sensors) by 2 {
-    diameter = Length { hundredths: 100 * ample_diameter(sensors * length) }
-    expect lay_out(ring_for(sensors, sensors * length), diameter) is not none
-  }
+  for_each_request((sensors, directions) => {
+    diameter = Length { hundredths: 100 * ample_diameter(directions) }
+    expect lay_out(usual_design(sensors, directions).ring, diameter) is not none
+  })
 }
 
 test "the advised diameters are the least whose cells are over 2 mm, and over 4 mm" {
