@@ -59,19 +59,32 @@ test "prints the widest ring so far when the budget runs out, if there's one" wi
   })
 }
 
-table Summary      | arguments: Str                    | third_line: Str {
-  one_cell         | "1 2 --diameter 10000"            | "1 cell, 180.000 degrees, 15707.96 mm."
-  too_fine         | "9 360 --diameter 100"            | "2 cells, 2.000 degrees, 1.74 mm."
-  wider_than_asked | "8 16 --stripe 2"                 | "3 cells, 67.500 degrees."
-  searched_on      | "9 360 --stripe 7 --diameter 100" | "7 cells, 7.000 degrees, 6.10 mm."
-  tiny             | "7 14 --diameter 0.01"            | "3 cells, 77.143 degrees, 0.00 mm."
+table ThirdLine    | arguments: Str                                         | stripe: Str {
+  one_cell         | "1 2 --diameter 10000"                                 | "1 cell, 180.000 degrees, 15707.96 mm"
+  too_fine         | "9 360 --diameter 100"                                 | "2 cells, 2.000 degrees, 1.74 mm"
+  wider_than_asked | "8 16 --stripe 2"                                      | "3 cells, 67.500 degrees"
+  searched_on      | "9 360 --stripe 7 --diameter 100"                      | "7 cells, 7.000 degrees, 6.10 mm"
+  tiny             | "7 14 --diameter 0.01"                                 | "3 cells, 77.143 degrees, 0.00 mm"
+  just_enough      | "3 6 --diameter 100 --stripe 157mm --tape"             | "3 cells, 180.000 degrees, 157.00 mm as marked"
+  across_zero      | "8 16 --diameter 100 --stripe 58.15mm --tape"          | "3 cells, 67.500 degrees, 58.15 mm as marked"
+  made_longer      | "4 8 --diameter 20 --stripe 23.56mm --tape"            | "3 cells, 135.000 degrees, 23.83 mm as marked"
+  any_width        | "9 360 --diameter 280 --tape"                          | "2 cells, 2.000 degrees, 4.00 mm as marked"
+  in_cells         | "9 360 --diameter 280 --stripe 2 --tape"               | "2 cells, 2.000 degrees, 4.00 mm as marked"
+  compass          | "8 16 --diameter 125 --tape"                           | "3 cells, 67.500 degrees, 73.69 mm as marked"
+  five_sensors     | "5 30 --tape --diameter 160"                           | "2 cells, 24.000 degrees, 34.00 mm as marked"
+  near_a_half      | "7 14 --diameter 9932 --tape"                          | "3 cells, 77.143 degrees, 6686.29 mm as marked"
+  widest           | "8 32 --stripe widest --diameter 105 --tape"           | "6 cells, 67.500 degrees, 61.86 mm as marked"
+  wide_enough      | "12 72 --diameter 219 --tape --stripe 60mm"            | "7 cells, 35.000 degrees, 67.00 mm as marked"
+  cut_short        | "3 6 --stripe widest --budget 2 --diameter 100 --tape" | "3 cells, 180.000 degrees, 157.00 mm as marked"
 }
 
-test "rounds the degrees to the nearest, and the millimeters down" with scenarios {
-  summary = each(Summary.all)
+// Degrees are rounded to the nearest, and millimeters down.
+test "the third line gives the narrowest stripe, as it's marked if there's a tape" with scenarios {
+  line = each(ThirdLine.all)
   with_tool(() => {
-    expect run_command(summary.arguments).stdout.lines()[2]
-      == "Narrowest stripe: {summary.third_line}"
+    printed = run_command(line.arguments)
+    expect printed.exit_code == 0 and printed.stderr == ""
+    expect printed.stdout.lines()[2] == "Narrowest stripe: {line.stripe}."
   })
 }
 
@@ -83,14 +96,18 @@ test "a tape gives the arcs and the sensors in millimeters" with scenarios {
   })
 }
 
-table Taped    | arguments: Str                                         | shortest: Str | arcs: Str                  | sensors: Str {
-  compass      | "8 16 --diameter 125 --tape"                           | "73.69"       | "356 37"                   | "0 49 98 147 196 245 295 344"
-  five_sensors | "5 30 --tape --diameter 160"                           | "34.00"       | "142 193, 327 377, 411 59" | "0 101 201 302 402"
-  near_a_half  | "7 14 --diameter 9932 --tape"                          | "6686.29"     | "27859 3343"               | "0 4457 8915 13372 17830 22287 26745"
-  widest       | "8 32 --stripe widest --diameter 105 --tape"           | "61.86"       | "98 160, 294 26"           | "0 41 82 124 165 206 247 289"
-  wide_enough  | "12 72 --diameter 219 --tape --stripe 60mm"            | "67.00"       | "81 148, 215 282, 635 14"  | "0 57 115 172 229 287 344 401 459 516 573 631"
-  cut_short    | "3 6 --stripe widest --budget 2 --diameter 100 --tape" | "157.00"      | "236 79"                   | "0 105 209"
-  made_longer  | "4 8 --diameter 20 --stripe 23.56mm --tape"            | "23.83"       | "51 12"                    | "0 16 31 47"
+table Taped    | arguments: Str                                         | arcs: Str                  | sensors: Str {
+  compass      | "8 16 --diameter 125 --tape"                           | "356 37"                   | "0 49 98 147 196 245 295 344"
+  five_sensors | "5 30 --tape --diameter 160"                           | "142 193, 327 377, 411 59" | "0 101 201 302 402"
+  near_a_half  | "7 14 --diameter 9932 --tape"                          | "27859 3343"               | "0 4457 8915 13372 17830 22287 26745"
+  widest       | "8 32 --stripe widest --diameter 105 --tape"           | "98 160, 294 26"           | "0 41 82 124 165 206 247 289"
+  wide_enough  | "12 72 --diameter 219 --tape --stripe 60mm"            | "81 148, 215 282, 635 14"  | "0 57 115 172 229 287 344 401 459 516 573 631"
+  cut_short    | "3 6 --stripe widest --budget 2 --diameter 100 --tape" | "236 79"                   | "0 105 209"
+  made_longer  | "4 8 --diameter 20 --stripe 23.56mm --tape"            | "51 12"                    | "0 16 31 47"
+}
+
+fn stripe_length(printed: Str) -> Str {
+  printed.lines()[2].cut_last(',').1 else panic("the third line ends with a length")
 }
 
 test "a tape changes the marks and the third line's length, and nothing else" with scenarios {
@@ -100,8 +117,7 @@ test "a tape changes the marks and the third line's length, and nothing else" wi
     expect printed.exit_code == 0 and printed.stderr == ""
 
     plain = run_command(taped.arguments.replace(" --tape", "")).stdout
-    exact = plain.lines()[2].cut_last(',').1 else panic("it ends with a length")
-    expected = plain.replace(exact, " {taped.shortest} mm as marked.")
+    expected = plain.replace(stripe_length(plain), stripe_length(printed.stdout))
     for same in [Section.summary, :drawing, :decoding] {
       expect section(printed.stdout, same) == section(expected, same)
     }
@@ -123,23 +139,6 @@ test "refuses a tape whose marks give a shorter stripe than was asked" with scen
   with_tool(() => {
     expect run_command("{arguments} --tape") == CommandResult { exit_code: 2, stderr }
     expect run_command(arguments).exit_code == 0
-  })
-}
-
-table Marked  | arguments: Str                         | third_line: Str {
-  just_enough | "3 6 --diameter 100 --stripe 157mm"    | "3 cells, 180.000 degrees, 157.00"
-  across_zero | "8 16 --diameter 100 --stripe 58.15mm" | "3 cells, 67.500 degrees, 58.15"
-  made_longer | "4 8 --diameter 20 --stripe 23.56mm"   | "3 cells, 135.000 degrees, 23.83"
-  any_width   | "9 360 --diameter 280"                 | "2 cells, 2.000 degrees, 4.00"
-  in_cells    | "9 360 --diameter 280 --stripe 2"      | "2 cells, 2.000 degrees, 4.00"
-}
-
-test "with a tape, the third line gives the shortest stripe as it's marked" with scenarios {
-  marked = each(Marked.all)
-  with_tool(() => {
-    printed = run_command("{marked.arguments} --tape")
-    expect printed.exit_code == 0 and printed.stderr == ""
-    expect printed.stdout.lines()[2] == "Narrowest stripe: {marked.third_line} mm as marked."
   })
 }
 
