@@ -4,14 +4,14 @@
 import big
 import cli
 import io
-import system { Env }
+import system
 import ./cells { CellCount }
+import ./command_line { DirectionCount, Options, read_options }
 import ./counting { Obstacle }
 import ./designer { NoDesign, Width }
-import ./lengths { Length }
+import ./lengths
 import ./readings { SensorCount, max_sensors }
-import ./report { StripeLine }
-import ./stripe_option { Stripe }
+import ./report
 import ./stripes
 import ./tape { Layout }
 import ./wide_rings { has_no_wide_ring }
@@ -22,64 +22,6 @@ const exit_cannot_tape: u8 = 2  // An option is wrong for --tape, though only th
 const exit_gave_up: u8 = 3
 const exit_output_lost: u8 = 4
 const exit_reader_gone: u8 = 141  // A shell gives this for any tool that a closed pipe ends.
-
-// Designs a weathervane's painted ring, so that only one sensor changes at each step.
-data Options {
-  sensors: SensorCount,        // how many sensors to space evenly around the ring
-  directions: DirectionCount,  // how many directions to tell apart
-  budget: Size = 10_000_000,   // give up after this many search steps
-  diameter: Length? = none,    // of the circle that the sensors read, in millimeters
-  stripe: Stripe? = none,      // the least width of a stripe: 5 (cells), 4.5mm or widest
-  tape: Bool = false,          // give the arcs and sensors in whole millimeters (needs --diameter)
-}
-  where stripe is not some(:length(_)) or diameter is not none,
-    "a stripe in millimeters needs --diameter",
-    not tape or diameter is not none, "--tape needs --diameter"
-
-type DirectionCount = Int where it >= 1
-
-Options is cli.Cli {
-  sensors as "SENSORS",
-  directions as "DIRECTIONS",
-  budget as "--budget STEPS",
-  diameter as "--diameter MM",
-  stripe as "--stripe WIDTH",
-  tape as "--tape"
-}
-
-fn Options.width(self) -> Width {
-  claim every width: Int {
-    @is_wide_enough(width) == not (result is :at_least(cells) and width < cells.value())
-  }
-
-  claim (result is :widest) == (@stripe is some(:widest))
-
-  match @stripe {
-    none => :any_width
-    some(:widest) => :widest
-    some(:cells(count)) => :at_least(count)
-    some(:length(length)) => {
-      diameter = @diameter else panic("a length comes with a diameter")
-      :at_least(lengths.cells_to_reach(length, @directions, diameter))
-    }
-  }
-}
-
-// A stripe of this many cells is as wide as was asked.
-spec fn Options.is_wide_enough(self, width: Int) -> Bool {
-  match @stripe {
-    some(:cells(count)) => width >= count.value()
-    some(:length(length)) => {
-      @diameter is some(diameter)
-        and lengths.reaches(width, @directions, diameter, length.hundredths)
-    }
-    else => true
-  }
-}
-
-fn Options.stripe_line(self) -> StripeLine {
-  if @diameter is none and @stripe is none { :left_out } else { :shown(@diameter) }
-}
 
 fn main() -> u8 {
   // It searches once, for what was asked, and prints only a design for that.
@@ -204,19 +146,6 @@ fn main() -> u8 {
   }
 
   0
-}
-
-// The general parser takes a tenth of a run to set itself up, so the usual two numbers bypass it.
-fn read_options() -> Options {
-  two_numbers(Env.args()) else cli.read<Options>("weathervane")
-}
-
-fn two_numbers(words: [Setting]) -> Options? {
-  [sensors, directions] = words else return none
-  Options {
-    sensors: try SensorCount.of(try sensors.parse_digits(10)),
-    directions: try DirectionCount.of(try directions.parse_digits(10)),
-  }
 }
 
 // The report has its own buffer, so this writes directly.

@@ -3,17 +3,10 @@ import math
 import system { FakeEnv, FakeLog }
 import server/scenarios { CommandResult, run_command }
 import ./necklaces
-import ./printouts { Section, printout, rows, section }
+import ./printouts { Section, printout, rows, saved_design, section }
 import ./requests { usual_design }
 
-fn with_tool(scene: fn()) { scenarios.run(main, autostart: false, scene) }
-
-const designs = embed "../test/designs/"
-
-fn saved_design(name: Str) -> Text {
-  file = designs.first_where(design => design.0 == "{name}.txt") else panic("it's in test/designs")
-  file.1.utf8() else panic("it's ASCII")
-}
+pub fn with_tool(scene: fn()) { scenarios.run(main, autostart: false, scene) }
 
 test "prints a whole design" with scenarios {
   (arguments, name) = each(
@@ -26,16 +19,6 @@ test "prints a whole design" with scenarios {
   )
   with_tool(() => {
     expect run_command(arguments) == CommandResult { stdout: saved_design(name) }
-  })
-}
-
-test "a length asks for the fewest cells that reach it" with scenarios {
-  with_tool(() => {
-    expect run_command("4 8 --diameter 20 --stripe 23.56mm")
-      == CommandResult { stdout: saved_design("4_8_diameter_20") }
-    expect run_command("4 8 --diameter 20 --stripe 23.57mm") == run_command("4 8 --stripe 4")
-    expect run_command("9 360 --diameter 100 --stripe 4.5mm")
-      == run_command("9 360 --diameter 100 --stripe 6")
   })
 }
 
@@ -206,13 +189,6 @@ test "a tape changes no other refusal, however small the ring is" with scenarios
   })
 }
 
-test "a tape needs a diameter, even if counting would refuse the request" with scenarios {
-  stderr = "weathervane: --tape needs --diameter (see --help)\n"
-  with_tool(() => {
-    expect run_command("{each(8, 9)} 16 --tape") == CommandResult { exit_code: 2, stderr }
-  })
-}
-
 table Refusal | arguments: Str                       | message: Str {
   uneven      | "9 16"                               | "with 9 evenly spaced sensors, the number of directions has to be a multiple of 18. Numbers of sensors that give 16: 8."
   too_many    | "6 360"                              | "with 6 evenly spaced sensors, there can be at most 48 directions. Numbers of sensors that give 360: 9, 10, 12."
@@ -292,66 +268,6 @@ test "says what width it gave up on" with scenarios {
   with_tool(() => {
     expect run_command("9 360 --stripe {cells} --budget 39")
       == CommandResult { exit_code: 3, stderr }
-  })
-}
-
-test "refuses a wrong command line" with scenarios {
-  arguments = each("0 6", "13 26", "-1 6", "many 6", "", "3", "3 0", "3 -6", "3 6 --budget -1")
-  with_tool(() => {
-    refused = run_command(arguments)
-    expect refused.exit_code == 2 and refused.stdout == ""
-  })
-}
-
-test "says how many sensors there may be" with scenarios {
-  with_tool(() => {
-    expect run_command("13 26").stderr.contains("SENSORS must be 1 to 12")
-  })
-}
-
-test "names a diameter that's wrong" with scenarios {
-  diameter = each("0", "-5", "10000.01", "1.234", "100mm", "wide", "")
-  with_tool(() => {
-    refused = run_command("3 6 --diameter {diameter}")
-    expect refused.exit_code == 2 and refused.stdout == "" and refused.stderr.contains("--diameter")
-  })
-}
-
-test "names a stripe that's wrong" with scenarios {
-  stripe = each(
-    "0",
-    "00",
-    "-1",
-    "+5",
-    "4.5",
-    "wide",
-    "widestmm",
-    "",
-    "mm",
-    "0mm",
-    "10000.01mm",
-    "4.125mm",
-    "4cm",
-  )
-  with_tool(() => {
-    refused = run_command("3 6 --diameter 100 --stripe {stripe}")
-    expect refused.exit_code == 2 and refused.stdout == "" and refused.stderr.contains("--stripe")
-  })
-}
-
-test "a length needs a diameter, even if counting would refuse the request" with scenarios {
-  with_tool(() => {
-    refused = run_command("9 {each(360, 16)} --stripe 4mm")
-    expect refused.exit_code == 2 and refused.stdout == "" and refused.stderr.contains("--diameter")
-  })
-}
-
-test "two words mean the same as they do to the general parser" with scenarios {
-  sensors = each("3", "03", "+3", "0", "13", "3x")
-  directions = each("6", "006", "0", "7", "6.0", "9223372036854775807", "9223372036854775808")
-  with_tool(() => {
-    expect run_command("{sensors} {directions}")
-      == run_command("{sensors} {directions} --budget 10000000")
   })
 }
 

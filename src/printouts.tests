@@ -1,4 +1,4 @@
-// Prints a design to a Text, and takes such a text apart.
+// The text of a design: how tests get one, and take it apart.
 import ./designer { Design }
 import ./report
 import ./tape { Layout }
@@ -27,4 +27,12 @@ pub fn section(printed: Str, wanted: Section) -> Str {
 // Returns the words of each row in a section, below its three lines of headings.
 pub fn rows(printed: Str, wanted: Section) -> List<List<Str>> {
   section(printed, wanted).lines()[3..].map(line => line.words().list())
+}
+
+const designs = embed "../test/designs/"
+
+// Returns a whole design that the tool has to print.
+pub fn saved_design(name: Str) -> Text {
+  file = designs.first_where(design => design.0 == "{name}.txt") else panic("it's in test/designs")
+  file.1.utf8() else panic("it's ASCII")
 }
