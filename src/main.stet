@@ -1,27 +1,17 @@
 // weathervane SENSORS DIRECTIONS [--budget STEPS] [--diameter MM] [--stripe WIDTH] [--tape]
 //
 // Designs one painted ring and its sensor positions, so that only one sensor changes at each step.
-import big
 import cli
 import io
-import system
-import ./cells { CellCount }
-import ./command_line { DirectionCount, Options, read_options }
-import ./counting { Obstacle }
-import ./designer { NoDesign, Width }
+import ./command_line { read_options }
+import ./counting
+import ./designer { NoDesign }
 import ./lengths
-import ./readings { SensorCount, max_sensors }
+import ./refusals
 import ./report
 import ./stripes
 import ./tape { Layout }
 import ./wide_rings { has_no_wide_ring }
-
-// A wrong command line exits with 2.
-const exit_impossible: u8 = 1
-const exit_cannot_tape: u8 = 2  // An option is wrong for --tape, though only the ring shows that.
-const exit_gave_up: u8 = 3
-const exit_output_lost: u8 = 4
-const exit_reader_gone: u8 = 141  // A shell gives this for any tool that a closed pipe ends.
 
 fn main() -> u8 {
   // It searches once, for what was asked, and prints only a design for that.
@@ -70,7 +60,7 @@ fn main() -> u8 {
   }
 
   // Marks are only refused as too narrow if one of their stripes is shorter than that.
-  claim before report_too_narrow(_) {
+  claim before refusals.report_too_narrow(_) {
     last read_options returned asked
       and asked.stripe is some(:length(length))
       and asked.diameter is some(diameter)
@@ -88,7 +78,7 @@ fn main() -> u8 {
   }
 
   // A ring is only too small for a tape, and only if its cells are 2 mm or less.
-  claim before report_too_small(directions) {
+  claim before refusals.report_too_small(directions) {
     last read_options returned asked
       and asked.tape
       and directions == asked.directions
@@ -125,24 +115,23 @@ fn main() -> u8 {
     options.budget,
     options.width(),
   ) catch e {
-    return report_no_design(options, e)
+    return refusals.report_no_design(options, e)
   }
 
   var layout: Layout? = none
   if options.tape {
     diameter = options.diameter else panic("a tape comes with a diameter")
-    marks = tape.lay_out(design.ring, diameter) else return report_too_small(design.ring.cells.size)
+    marks = tape.lay_out(design.ring, diameter)
+      else return refusals.report_too_small(design.ring.cells.size)
     if options.stripe is some(:length(length)) and marks.shortest_stripe < length.hundredths {
-      return report_too_narrow(marks.shortest_stripe)
+      return refusals.report_too_narrow(marks.shortest_stripe)
     }
 
     layout = marks
   }
 
   report.write(design, print, options.stripe_line(), layout) catch e {
-    // It's no error to stop reading, as `| head` does, so that needs no message.
-    if e.reason is :closed { return exit_reader_gone }
-    return report_error(exit_output_lost, "the output is incomplete: {e}")
+    return refusals.report_lost_output(e)
   }
 
   0
@@ -156,79 +145,4 @@ fn print(piece: [u8]) {
   claim if succeeds { io.printed() == piece }
 
   io.write_stdout(piece)
-}
-
-fn report_no_design(options: Options, reason: NoDesign) -> u8 {
-  match reason {
-    :impossible(obstacle) => {
-      why = explain(options.sensors, obstacle)
-      hint = advice(options.directions, options.width())
-      report_error(exit_impossible, "no such ring exists: {why}. {hint}")
-    }
-    :too_wide => {
-      rings = "{with_sensors(options.sensors)} and {options.directions} directions"
-      why = "{rings}, there can't be {describe(options.width())}"
-      report_error(exit_impossible, "no such ring exists: {why}. Try --stripe widest.")
-    }
-    :gave_up(steps) => {
-      spent = steps.with_noun("search step", "search steps")
-      hint = if options.width() is :at_least(_) { ", or try --stripe widest" } else { "" }
-      sought = describe(options.width())
-      report_error(
-        exit_gave_up,
-        "gave up after {spent}. A larger --budget may find {sought}{hint}.",
-      )
-    }
-  }
-}
-
-fn report_too_small(directions: CellCount) -> u8 {
-  why = "marked in whole millimeters, it would misread some directions"
-  (ample, forgiving) = (tape.ample_diameter(directions), tape.forgiving_diameter(directions))
-  hint = "Any --diameter from {ample} works if you build exactly on the marks. From {forgiving}, "
-    + "each edge and sensor may be half a millimeter off its mark. Or leave out --tape."
-  report_error(exit_cannot_tape, "this ring is too small for --tape: {why}. {hint}")
-}
-
-fn report_too_narrow(shortest: Size) -> u8 {
-  why = "marked in whole millimeters, it would be only {lengths.spell(shortest)} mm"
-  hint = "Try a wider --stripe, or leave out --tape."
-  report_error(exit_cannot_tape, "a stripe is too narrow with --tape: {why}. {hint}")
-}
-
-fn describe(wanted: Width) -> Text {
-  :at_least(count) = wanted else return "a ring"
-  unit = if count == big.Nat.from_u64(1) { "cell" } else { "cells" }
-  "a ring whose stripes are all at least {count} {unit} wide"
-}
-
-fn with_sensors(sensors: SensorCount) -> Text {
-  "with {sensors.with_noun("sensor", "evenly spaced sensors")}"
-}
-
-fn explain(sensors: SensorCount, obstacle: Obstacle) -> Text {
-  given = with_sensors(sensors)
-  match obstacle {
-    :too_many(0) => "{given}, no number of directions works"
-    :too_many(most) => "{given}, there can be at most {most} directions"
-    :not_a_multiple(factor) => "{given}, the number of directions has to be a multiple of {factor}"
-  }
-}
-
-fn advice(directions: DirectionCount, wanted: Width) -> Text {
-  is_about_stripes =
-    wanted is :at_least(_) and not designer.suitable_sensor_counts(directions).is_empty()
-  goal = if is_about_stripes { "{directions} with stripes that wide" } else { "{directions}" }
-  counts = designer.suitable_sensor_counts(directions, wanted).map(sensors => "{sensors}")
-  if counts.is_empty() {
-    return "No number of sensors up to {max_sensors} gives {goal}."
-  }
-
-  // Only a search could tell whether the stripes fit.
-  give = if is_about_stripes { "may give" } else { "give" }
-  "Numbers of sensors that {give} {goal}: {counts.join(", ")}."
-}
-
-fn report_error(exit_code: u8, message: Str) -> u8 {
-  io.report(exit_code, "weathervane: {system.unquoted_line(message)}")
 }
