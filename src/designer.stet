@@ -101,17 +101,11 @@ fn wide_design(
   require directions > 0, directions % sensors == 0
   claim if fails NoDesign.too_wide { has_no_wide_ring(sensors, directions, cells.value()) }
 
-  prove if cells.value() > sensors { has_no_wide_ring(sensors, directions, cells.value()) } by {
-    wide_rings.none_wider_than_sensors(sensors, directions, cells.value())
-  }
-
-  width = cells.to_u64() else fail NoDesign.too_wide
-  if width > sensors { fail NoDesign.too_wide }
-
+  width = possible_width(cells, sensors, directions) else fail NoDesign.too_wide
   first = first_design(sensors, directions, budget)
   if stripes.narrowest(first.ring.cells) >= width { return first }
 
-  match search_on(sensors, directions, Size(width), first.steps, budget) {
+  match search_on(sensors, directions, width, first.steps, budget) {
     :found(wide) => wide
     :ruled_out(_) => fail NoDesign.too_wide
     :out_of_budget(steps) => fail NoDesign.gave_up(steps)
@@ -127,11 +121,9 @@ fn widest_design(sensors: SensorCount, directions: CellCount, budget: Size) -> D
   loop {
     invariant search.take_step.calls.size <= best.steps <= budget
 
-    width = stripes.narrowest(best.ring.cells) + 1
-    if width > sensors {
-      proof wide_rings.none_wider_than_sensors(sensors, directions, width)
-      return Design { ..best, wider: :ruled_out }
-    }
+    cells = big.Nat.from_u64(u64(stripes.narrowest(best.ring.cells) + 1))
+    width = possible_width(cells, sensors, directions)
+      else return Design { ..best, wider: :ruled_out }
 
     match search_on(sensors, directions, width, best.steps, budget) {
       :found(wider) => best = wider
@@ -139,6 +131,19 @@ fn widest_design(sensors: SensorCount, directions: CellCount, budget: Size) -> D
       :out_of_budget(steps) => return Design { ..best, steps, wider: :may_exist }
     }
   }
+}
+
+// Returns this many cells as a width to search for, or none if counting rules it out. A ring's
+// stripes average as many cells as it has sensors, so they can't all be wider than that.
+fn possible_width(cells: big.Nat, sensors: SensorCount, directions: CellCount) -> Size? {
+  require directions > 0, directions % sensors == 0
+  claim if result is some(width) { width == cells.value() }
+  claim if result is none { has_no_wide_ring(sensors, directions, cells.value()) }
+
+  if cells.to_u64() is some(width) and width <= sensors { return Size(width) }
+
+  proof wide_rings.none_wider_than_sensors(sensors, directions, cells.value())
+  none
 }
 
 // Each count of steps is for the whole run.
@@ -192,10 +197,7 @@ fn is_suitable(sensors: SensorCount, directions: Int, wanted: Width) -> Bool {
 
   if counting.obstacle(sensors, directions) is not none { return false }
   :at_least(cells) = wanted else return true
-  if cells.to_u64() is some(width) and width <= sensors { return true }
-
-  proof wide_rings.none_wider_than_sensors(sensors, directions, cells.value())
-  false
+  possible_width(cells, sensors, directions) is not none
 }
 
 // The chain's readings become the first directions, and between them the sensors see every cell
