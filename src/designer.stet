@@ -176,28 +176,26 @@ fn search_on(
   :found(Design { ring, steps })
 }
 
-// Returns the numbers of sensors that counting doesn't rule out for these directions and stripes.
-pub fn suitable_sensor_counts(directions: Int, wanted: Width = :any_width) -> List<SensorCount> {
+// The numbers of sensors that counting doesn't rule out. They're about stripes if a width was asked
+// for, unless the directions alone rule out every number.
+pub data Advice { sensor_counts: List<SensorCount>, is_about_stripes: Bool }
+
+pub fn advise(directions: Int, wanted: Width) -> Advice {
   require directions > 0
   claim every sensors in 1..=max_sensors {
-    result.has(sensors)
+    result.sensor_counts.has(sensors)
       or counting.has_no_ring(sensors, directions)
       or (wanted is :at_least(cells) and has_no_wide_ring(sensors, directions, cells.value()))
   }
 
-  counts = List.filled_by(max_sensors, at => SensorCount(at + 1))
-  counts.filter(sensors => is_suitable(sensors, directions, wanted))
-}
+  all = List.filled_by(max_sensors, at => SensorCount(at + 1))
+  counts = all.filter(sensors => counting.obstacle(sensors, directions) is none)
+  if wanted is :at_least(cells) and not counts.is_empty() {
+    wide = counts.filter(sensors => possible_width(cells, sensors, directions) is not none)
+    return Advice { sensor_counts: wide, is_about_stripes: true }
+  }
 
-fn is_suitable(sensors: SensorCount, directions: Int, wanted: Width) -> Bool {
-  require directions > 0
-  claim result
-    or counting.has_no_ring(sensors, directions)
-    or (wanted is :at_least(cells) and has_no_wide_ring(sensors, directions, cells.value()))
-
-  if counting.obstacle(sensors, directions) is not none { return false }
-  :at_least(cells) = wanted else return true
-  possible_width(cells, sensors, directions) is not none
+  Advice { sensor_counts: counts, is_about_stripes: false }
 }
 
 // The chain's readings become the first directions, and between them the sensors see every cell

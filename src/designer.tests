@@ -60,9 +60,9 @@ expect design(12, Int.max_value(), enough_steps) fails NoDesign.impossible(:too_
 expect design(2, 4, enough_steps) fails NoDesign.impossible(:too_many(0))
 expect design(9, 360, 39) fails NoDesign.gave_up(39)
 
-expect suitable_sensor_counts(360) == [9, 10, 12]
-expect suitable_sensor_counts(16) == [8]
-expect suitable_sensor_counts(7) == []
+expect advise(360, :any_width).sensor_counts == [9, 10, 12]
+expect advise(16, :any_width).sensor_counts == [8]
+expect advise(7, :any_width).sensor_counts == []
 
 fn at_least(cells: Size) -> Width { :at_least(big.Nat.from_u64(u64(cells))) }
 

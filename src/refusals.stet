@@ -22,7 +22,7 @@ pub fn report_no_design(options: Options, reason: NoDesign) -> u8 {
   match reason {
     :impossible(obstacle) => {
       why = explain(options.sensors, obstacle)
-      hint = advice(options.directions, options.width())
+      hint = suggest_sensors(options.directions, options.width())
       report_error(exit_impossible, "no such ring exists: {why}. {hint}")
     }
     :too_wide => {
@@ -81,18 +81,19 @@ fn explain(sensors: SensorCount, obstacle: Obstacle) -> Text {
   }
 }
 
-fn advice(directions: DirectionCount, wanted: Width) -> Text {
-  is_about_stripes =
-    wanted is :at_least(_) and not designer.suitable_sensor_counts(directions).is_empty()
-  goal = if is_about_stripes { "{directions} with stripes that wide" } else { "{directions}" }
-  counts = designer.suitable_sensor_counts(directions, wanted).map(sensors => "{sensors}")
-  if counts.is_empty() {
-    return "No number of sensors up to {max_sensors} gives {goal}."
+// Only a search could tell whether the stripes fit, so those numbers only "may" give them.
+fn suggest_sensors(directions: DirectionCount, wanted: Width) -> Text {
+  advice = designer.advise(directions, wanted)
+  counts = advice.sensor_counts.map(sensors => "{sensors}").join(", ")
+  if counts.is_empty() and advice.is_about_stripes {
+    "No number of sensors up to {max_sensors} gives {directions} with stripes that wide."
+  } else if counts.is_empty() {
+    "No number of sensors up to {max_sensors} gives {directions}."
+  } else if advice.is_about_stripes {
+    "Numbers of sensors that may give {directions} with stripes that wide: {counts}."
+  } else {
+    "Numbers of sensors that give {directions}: {counts}."
   }
-
-  // Only a search could tell whether the stripes fit.
-  give = if is_about_stripes { "may give" } else { "give" }
-  "Numbers of sensors that {give} {goal}: {counts.join(", ")}."
 }
 
 fn report_error(exit_code: u8, message: Str) -> u8 {
