@@ -4,8 +4,10 @@ import system { Env }
 import ./designer { Width }
 import ./lengths { Length }
 import ./readings { SensorCount }
-import ./report { StripeLine }
+import ./report { Measure }
+import ./ring { Ring }
 import ./stripe_option { Stripe }
+import ./tape
 
 // Designs a weathervane's painted ring, so that only one sensor changes at each step.
 pub data Options {
@@ -61,8 +63,13 @@ pub spec fn Options.is_wide_enough(self, width: Int) -> Bool {
   }
 }
 
-pub fn Options.stripe_line(self) -> StripeLine {
-  if @diameter is none and @stripe is none { :left_out } else { :shown(@diameter) }
+// Fails if a tape was asked for, and whole millimeters are too coarse for this ring.
+pub fn Options.measure(self, ring: Ring) -> Measure {
+  diameter = @diameter else return if @stripe is none { :plain } else { :with_stripe }
+  if not @tape { return :with_diameter(diameter) }
+
+  least_stripe: Length? = if @stripe is some(:length(length)) { length } else { none }
+  :taped(tape.lay_out(ring, diameter, least_stripe))
 }
 
 // The general parser takes a tenth of a run to set itself up, so the usual two numbers bypass it.

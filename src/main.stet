@@ -10,7 +10,7 @@ import ./lengths
 import ./refusals
 import ./report
 import ./stripes
-import ./tape { Layout }
+import ./tape
 import ./wide_rings { has_no_wide_ring }
 
 fn main() -> u8 {
@@ -24,14 +24,14 @@ fn main() -> u8 {
       and wanted == asked.width()
   }
 
-  claim before report.write(design, _) {
+  claim before report.write(design) {
     last read_options returned asked
       and design.ring.sensors == asked.sensors
       and design.ring.cells.size == asked.directions
   }
 
   // No stripe is narrower than was asked, and wider ones are only ruled out if no ring has them.
-  claim before report.write(design, _) {
+  claim before report.write(design) {
     width = stripes.narrowest(design.ring.cells)
     last read_options returned asked
       and asked.is_wide_enough(width)
@@ -40,11 +40,11 @@ fn main() -> u8 {
   }
 
   // A tape doesn't change the design. Its marks are that ring's, and give that ring's readings.
-  claim before report.write(design, _) { last designer.design returned found and design == found }
-  claim before report.write(design, _, _, layout) {
+  claim before report.write(design) { last designer.design returned found and design == found }
+  claim before report.write(design, measure) {
     last read_options returned asked
-      and (layout is not none) == asked.tape
-      and if layout is some(marks) {
+      and (measure is :taped(_)) == asked.tape
+      and if measure is :taped(marks) {
         asked.diameter is some(diameter)
           and marks.is_accurate(design.ring, diameter)
           and marks.reads_as(design.ring, diameter)
@@ -52,25 +52,27 @@ fn main() -> u8 {
   }
 
   // No marked stripe is shorter than the millimeters that were asked for.
-  claim before report.write(_, _, _, layout) {
+  claim before report.write(_, measure) {
     last read_options returned asked
-      and if layout is some(marks) and asked.stripe is some(:length(length)) {
+      and if measure is :taped(marks) and asked.stripe is some(:length(length)) {
         asked.diameter is some(diameter) and marks.stripes_reach(length.hundredths, diameter)
       }
   }
 
   // Marks are only refused as too narrow if one of their stripes is shorter than that.
-  claim before refusals.report_too_narrow(_) {
-    last read_options returned asked
-      and asked.stripe is some(:length(length))
-      and asked.diameter is some(diameter)
-      and last tape.lay_out returned some(marks)
-      and not marks.stripes_reach(length.hundredths, diameter)
+  claim before refusals.report_no_layout(reason) {
+    if reason is :too_narrow(_) {
+      last read_options returned asked
+        and asked.stripe is some(:length(length))
+        and asked.diameter is some(diameter)
+        and last tape.mark_ring returned some(marks)
+        and not marks.stripes_reach(length.hundredths, diameter)
+    }
   }
 
   // Once there are marks, any length that's shown is their shortest stripe's, rounded down.
   claim before lengths.spell(shown) {
-    every tape.lay_out(_, diameter) returned layout {
+    every tape.mark_ring(_, diameter) returned layout {
       if layout is some(marks) {
         marks.stripes_reach(shown, diameter) and not marks.stripes_reach(shown + 1, diameter)
       }
@@ -78,12 +80,14 @@ fn main() -> u8 {
   }
 
   // A ring is only too small for a tape, and only if its cells are 2 mm or less.
-  claim before refusals.report_too_small(directions) {
-    last read_options returned asked
-      and asked.tape
-      and directions == asked.directions
-      and asked.diameter is some(diameter)
-      and not tape.has_long_cells(directions, diameter)
+  claim before refusals.report_no_layout(reason) {
+    if reason is :too_small(directions) {
+      last read_options returned asked
+        and asked.tape
+        and directions == asked.directions
+        and asked.diameter is some(diameter)
+        and not tape.has_long_cells(directions, diameter)
+    }
   }
 
   // It only exits with 1 if there's no ring, or none whose stripes are as wide as was asked.
@@ -118,21 +122,8 @@ fn main() -> u8 {
     return refusals.report_no_design(options, e)
   }
 
-  var layout: Layout? = none
-  if options.tape {
-    diameter = options.diameter else panic("a tape comes with a diameter")
-    marks = tape.lay_out(design.ring, diameter)
-      else return refusals.report_too_small(design.ring.cells.size)
-    if options.stripe is some(:length(length)) and marks.shortest_stripe < length.hundredths {
-      return refusals.report_too_narrow(marks.shortest_stripe)
-    }
-
-    layout = marks
-  }
-
-  report.write(design, print, options.stripe_line(), layout) catch e {
-    return refusals.report_lost_output(e)
-  }
+  measure = options.measure(design.ring) catch e { return refusals.report_no_layout(e) }
+  report.write(design, measure, print) catch e { return refusals.report_lost_output(e) }
 
   0
 }

@@ -1,6 +1,7 @@
 // Painting and printing as they were before they were tuned. The real program has to print the same
 // text.
 import math
+import ./model
 import ./plain_search { Chain }
 import ./readings { SensorCount }
 
@@ -11,8 +12,9 @@ pub fn describe(sensors: SensorCount, directions: Size, budget: Size, tape: F64?
   attempt = plain_search.find_chain(sensors, directions / sensors, budget)
   :found(chain) = attempt.outcome else panic("the request has a ring")
   cells = paint(chain, sensors, directions)
+  third_line = if tape is some(diameter) { marked_stripe(cells, diameter) } else { "" }
   sections = [
-    summary(sensors, directions, attempt.steps),
+    summary(sensors, directions, attempt.steps) + third_line,
     drawing(cells),
     arcs_to_paint(cells, tape),
     sensor_places(sensors, tape),
@@ -41,6 +43,23 @@ fn summary(sensor_count: SensorCount, directions: Size, steps: Size) -> Text {
     Found in {steps} search steps. All angles run clockwise, as seen from above.
 
     """
+}
+
+fn marked_stripe(cells: [Bool], diameter: F64) -> Text {
+  circle = math.pi * diameter
+  var marks = List<F64>()
+  for cell, is_painted in cells {
+    if is_painted != cells[(cell + 1) % cells.size] {
+      marks.push((circle * (F64(cell) + 0.5) / F64(cells.size)).round())
+    }
+  }
+
+  var shortest = circle - marks[marks.size - 1] + marks[0]
+  for at in 1..marks.size { shortest = min(shortest, marks[at] - marks[at - 1]) }
+
+  width = model.narrowest_stripe(cells)
+  size = "{width.with_noun("cell", "cells")}, {degrees(width, cells.size).trim()} degrees"
+  "Narrowest stripe: {size}, {((100.0 * shortest).floor() / 100.0).to_fixed(2)} mm as marked.\n"
 }
 
 fn drawing(cells: [Bool]) -> Text {

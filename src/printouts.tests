@@ -1,11 +1,10 @@
 // The text of a design: how tests get one, and take it apart.
 import ./designer { Design }
-import ./report
-import ./tape { Layout }
+import ./report { Measure }
 
-pub fn printout(design: Design, layout: Layout? = none) -> Text {
+pub fn printout(design: Design, measure: Measure = :plain) -> Text {
   var printed = List<u8>()
-  report.write(design, piece => printed.extend(piece), :left_out, layout)
+  report.write(design, measure, piece => printed.extend(piece))
   printed.into_text() else panic("it's ASCII")
 }
 

@@ -3,13 +3,12 @@
 import big
 import io
 import system
-import ./cells { CellCount }
 import ./command_line { DirectionCount, Options }
 import ./counting { Obstacle }
 import ./designer { NoDesign, Width }
 import ./lengths
 import ./readings { SensorCount, max_sensors }
-import ./tape
+import ./tape { NoLayout }
 
 // A wrong command line exits with 2.
 const exit_impossible: u8 = 1
@@ -42,18 +41,22 @@ pub fn report_no_design(options: Options, reason: NoDesign) -> u8 {
   }
 }
 
-pub fn report_too_small(directions: CellCount) -> u8 {
-  why = "marked in whole millimeters, it would misread some directions"
-  (ample, forgiving) = (tape.ample_diameter(directions), tape.forgiving_diameter(directions))
-  hint = "Any --diameter from {ample} works if you build exactly on the marks. From {forgiving}, "
-    + "each edge and sensor may be half a millimeter off its mark. Or leave out --tape."
-  report_error(exit_cannot_tape, "this ring is too small for --tape: {why}. {hint}")
-}
-
-pub fn report_too_narrow(shortest: Size) -> u8 {
-  why = "marked in whole millimeters, it would be only {lengths.spell(shortest)} mm"
-  hint = "Try a wider --stripe, or leave out --tape."
-  report_error(exit_cannot_tape, "a stripe is too narrow with --tape: {why}. {hint}")
+pub fn report_no_layout(reason: NoLayout) -> u8 {
+  match reason {
+    :too_small(directions) => {
+      why = "marked in whole millimeters, it would misread some directions"
+      (ample, forgiving) = (tape.ample_diameter(directions), tape.forgiving_diameter(directions))
+      hint = "Any --diameter from {ample} works if you build exactly on the marks. "
+        + "From {forgiving}, each edge and sensor may be half a millimeter off its mark. "
+        + "Or leave out --tape."
+      report_error(exit_cannot_tape, "this ring is too small for --tape: {why}. {hint}")
+    }
+    :too_narrow(shortest) => {
+      why = "marked in whole millimeters, it would be only {lengths.spell(shortest)} mm"
+      hint = "Try a wider --stripe, or leave out --tape."
+      report_error(exit_cannot_tape, "a stripe is too narrow with --tape: {why}. {hint}")
+    }
+  }
 }
 
 pub fn report_lost_output(failure: io.Error) -> u8 {

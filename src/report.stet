@@ -19,17 +19,15 @@ import ./tape { Layout, Span }
 
 const cells_per_row = 60
 
-// What the summary says of the narrowest stripe.
-pub type StripeLine = left_out | shown(diameter: Length?)
+// How a design is measured. All but `plain` add a third line, about the narrowest stripe.
+pub type Measure =
+  | plain
+  | with_stripe  // That line gives its cells and degrees,
+  | with_diameter(Length)  // and also its length on the exact ring,
+  | taped(Layout)  // or its length as marked. The marks replace the arcs' and sensors' angles.
 
-// Passes the text to `send`, a piece at a time. A layout's marks take the place of the angles in
-// the lists of arcs and sensors, and give the narrowest stripe's length.
-pub fn write<E>(
-  design: Design,
-  send: fn([u8]) fails E,
-  stripe_line: StripeLine = :left_out,
-  layout: Layout? = none,
-) {
+// Passes the text to `send`, a piece at a time.
+pub fn write<E>(design: Design, measure: Measure, send: fn([u8]) fails E) {
   // Paint the listed arcs, and mount a sensor at its listed angle. It then reads what a row of the
   // table says, in any wind that's of that row's direction and not on a boundary.
   claim before add_table_row(_, _, reading, direction) {
@@ -46,24 +44,24 @@ pub fn write<E>(
   claim before add_arc(_, _, _) { add_table_row never called }
   claim before add_sensor(_, _, _) { add_table_row never called }
   claim if succeeds {
-    add_sensor.calls.size == (if layout is none { design.ring.sensors } else { 0 })
+    add_sensor.calls.size == (if measure is :taped(_) { 0 } else { design.ring.sensors })
       and every direction in 0..design.ring.cells.size { is_in_table(direction) }
   }
 
   // A layout's marks are each listed once, in order, and the table is still the ring's own.
-  claim if layout is not none { add_arc never called }
+  claim if measure is :taped(_) { add_arc never called }
   claim before add_span(_, span) {
-    layout is some(marks) and marks.arcs.get(add_span.calls.size) == span
+    measure is :taped(layout) and layout.arcs.get(add_span.calls.size) == span
   }
 
   claim before add_sensor_mark(_, sensor, mark) {
-    layout is some(marks)
+    measure is :taped(layout)
       and sensor == add_sensor_mark.calls.size
-      and marks.sensors.get(sensor) == mark
+      and layout.sensors.get(sensor) == mark
   }
 
-  claim if succeeds and layout is some(marks) {
-    add_span.calls.size == marks.arcs.size and add_sensor_mark.calls.size == marks.sensors.size
+  claim if succeeds and measure is :taped(layout) {
+    add_span.calls.size == layout.arcs.size and add_sensor_mark.calls.size == layout.sensors.size
   }
 
   claim before add_table_row(_, _, reading, direction) {
@@ -78,11 +76,11 @@ pub fn write<E>(
   claim before page.send_piece(_, _) { page.send_piece never failed }
 
   var out = Page()
-  add_summary(edit out, design, stripe_line, layout)
+  add_summary(edit out, design, measure)
   add_drawing(edit out, design.ring.cells, send)
-  if layout is some(marks) {
-    add_arc_marks(edit out, marks.arcs, send)
-    add_sensor_marks(edit out, marks.sensors, send)
+  if measure is :taped(layout) {
+    add_arc_marks(edit out, layout.arcs, send)
+    add_sensor_marks(edit out, layout.sensors, send)
   } else {
     proof is_partly_bare(design.ring)
     add_arcs_to_paint(edit out, design.ring.cells, send)
@@ -106,7 +104,7 @@ spec fn is_in_table(direction: Int) -> Bool {
   any add_table_row(direction: listed) returned _ { listed == direction }
 }
 
-fn add_summary(edit out: Page, design: Design, stripe_line: StripeLine, layout: Layout?) {
+fn add_summary(edit out: Page, design: Design, measure: Measure) {
   // No stripe is narrower than the summary says, and one is that narrow.
   claim before add_narrowest_stripe(_, width, directions) {
     stripes.are_at_least(design.ring.cells.colors(), width)
@@ -122,9 +120,9 @@ fn add_summary(edit out: Page, design: Design, stripe_line: StripeLine, layout: 
   out.add(" degrees apart\nFound in ")
   out.add_number(design.steps)
   out.add(" search steps. All angles run clockwise, as seen from above.\n")
-  if stripe_line is :shown(diameter) {
+  if measure is not :plain {
     width = stripes.narrowest(design.ring.cells)
-    add_narrowest_stripe(edit out, width, design.ring.cells.size, diameter, layout)
+    add_narrowest_stripe(edit out, width, design.ring.cells.size, measure)
   }
 
   match design.wider {
@@ -134,20 +132,14 @@ fn add_summary(edit out: Page, design: Design, stripe_line: StripeLine, layout: 
   }
 }
 
-fn add_narrowest_stripe(
-  edit out: Page,
-  width: Size,
-  directions: CellCount,
-  diameter: Length?,
-  layout: Layout?,
-) {
+fn add_narrowest_stripe(edit out: Page, width: Size, directions: CellCount, measure: Measure) {
   out.add("Narrowest stripe: {width.with_noun("cell", "cells")}, ")
   add_angle(edit out, angles.of_fraction(width, directions))
   out.add(" degrees")
-  if layout is some(marks) {
-    out.add(", {lengths.spell(marks.shortest_stripe)} mm as marked")
-  } else if diameter is some(given) {
-    out.add(", {lengths.spell(lengths.of_cells(width, directions, given))} mm")
+  if measure is :taped(layout) {
+    out.add(", {lengths.spell(layout.shortest_stripe)} mm as marked")
+  } else if measure is :with_diameter(diameter) {
+    out.add(", {lengths.spell(lengths.of_cells(width, directions, diameter))} mm")
   }
 
   out.add(".\n")

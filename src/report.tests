@@ -117,8 +117,8 @@ test "every design is printed for a tape just as the plain version prints it" {
   hundredths = each(252_345, 1_000_000)
   for_each_request((sensors, directions) => {
     design = usual_design(sensors, directions)
-    layout = tape.lay_out(design.ring, Length { hundredths }) else panic("the ring is large")
-    expect printout(design, layout)
+    layout = tape.lay_out(design.ring, Length { hundredths })
+    expect printout(design, :taped(layout))
       == plain_report.describe(sensors, directions, enough_steps, F64(hundredths) / 100.0)
   })
 }

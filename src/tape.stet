@@ -67,8 +67,21 @@ spec fn are_all_apart(edges: [Mark], diameter: Length, hundredths: Int) -> Bool 
   }
 }
 
+// Why whole millimeters won't do: the vane would misread, or a stripe would be too short.
+pub type NoLayout = too_small(directions: CellCount) | too_narrow(shortest: Size)
+
+// Marks the ring, with no stripe shorter between its marks than `least_stripe`, if that's given.
+pub fn lay_out(ring: Ring, diameter: Length, least_stripe: Length? = none) -> Layout {
+  layout = mark_ring(ring, diameter) else fail NoLayout.too_small(ring.cells.size)
+  if least_stripe is some(least) and layout.shortest_stripe < least.hundredths {
+    fail NoLayout.too_narrow(layout.shortest_stripe)
+  }
+
+  layout
+}
+
 // Returns none if the vane that's built from the rounded marks would misread a direction.
-pub fn lay_out(ring: Ring, diameter: Length) -> Layout? {
+fn mark_ring(ring: Ring, diameter: Length) -> Layout? {
   claim if result is some(layout) { layout.is_accurate(ring, diameter) }
   claim if result is some(layout) { layout.reads_as(ring, diameter) }
   claim if has_long_cells(ring.cells.size, diameter) { result is not none }

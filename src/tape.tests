@@ -85,7 +85,7 @@ fn check_against_pipe(ring: Ring, hundredths: Int) -> Bool {
   positions = List.filled_by(ring.sensors, sensor => sensor * cells.size / ring.sensors)
   table = model.readings_of(cells, positions)
   pipe = Pipe(cells, ring.sensors, diameter)
-  layout = lay_out(ring, diameter) else {
+  layout = mark_ring(ring, diameter) else {
     expect not pipe.reads_as(table)
     expect hundredths < 100 * ample_diameter(cells.size)
     return false
@@ -125,7 +125,7 @@ test "every ring can be laid out at its ample diameter" {
   set_time_limit(120s)
   for_each_request((sensors, directions) => {
     diameter = Length { hundredths: 100 * ample_diameter(directions) }
-    expect lay_out(usual_design(sensors, directions).ring, diameter) is not none
+    expect mark_ring(usual_design(sensors, directions).ring, diameter) is not none
   })
 }
 
