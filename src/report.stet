@@ -7,7 +7,7 @@ import ./arcs
 import ./cells { CellCount, Cells }
 import ./designer { Design }
 import ./lengths { Length, Mark }
-import ./page { Page }
+import ./page { Chars, Page }
 import ./readings { Reading, SensorCount, max_sensors }
 import ./ring { Ring, is_partly_bare, is_set, read }
 import ./spelling {
@@ -26,13 +26,28 @@ pub type Measure =
   | with_diameter(Length)  // and also its length on the exact ring,
   | taped(Layout)  // or its length as marked. The marks replace the arcs' and sensors' angles.
 
+// Where a sensor or an edge of the paint goes.
+type Place = angle(Angle) | mark(Mark)
+
+// What the headings call those places.
+table Unit    | places: Str   | column: Str {
+  degrees     | "angles"      | "degrees"
+  millimeters | "millimeters" | "     mm"
+}
+
+inline fn Measure.unit(self) -> Unit {
+  if self is :taped(_) { :millimeters } else { :degrees }
+}
+
 // Passes the text to `send`, a piece at a time.
 pub fn write<E>(design: Design, measure: Measure, send: fn([u8]) fails E) {
+  require if measure is :taped(layout) { layout.sensors.size == design.ring.sensors }
+
   // Paint the listed arcs, and mount a sensor at its listed angle. It then reads what a row of the
   // table says, in any wind that's of that row's direction and not on a boundary.
   claim before add_table_row(_, _, reading, direction) {
-    every add_sensor(_, sensor, angle) returned _ {
-      every wind in -angles.full_turn..angles.full_turn {
+    measure is :taped(_) or every add_sensor(_, sensor, place) returned _ {
+      place is :angle(angle) and every wind in -angles.full_turn..angles.full_turn {
         if is_within_step(wind, direction, design.ring.cells.size, 2) {
           is_in_listed_arc((angle - wind).floor_mod(angles.full_turn)) == is_set(reading, sensor)
         }
@@ -44,26 +59,24 @@ pub fn write<E>(design: Design, measure: Measure, send: fn([u8]) fails E) {
   claim before add_arc(_, _, _) { add_table_row never called }
   claim before add_sensor(_, _, _) { add_table_row never called }
   claim if succeeds {
-    add_sensor.calls.size == (if measure is :taped(_) { 0 } else { design.ring.sensors })
+    add_sensor.calls.size == design.ring.sensors
       and every direction in 0..design.ring.cells.size { is_in_table(direction) }
   }
 
   // A layout's marks are each listed once, in order, and the table is still the ring's own.
-  claim if measure is :taped(_) { add_arc never called }
-  claim before add_span(_, span) {
-    measure is :taped(layout) and layout.arcs.get(add_span.calls.size) == span
+  claim before add_arc(_, from, to) {
+    if measure is :taped(layout) {
+      are_next_marks(from, to, layout.arcs)
+    } else {
+      from is :angle(_) and to is :angle(_)
+    }
   }
 
-  claim before add_sensor_mark(_, sensor, mark) {
-    measure is :taped(layout)
-      and sensor == add_sensor_mark.calls.size
-      and layout.sensors.get(sensor) == mark
+  claim before add_sensor(_, sensor, place) {
+    sensor == add_sensor.calls.size and is_sensor_place(place, sensor, design.ring.sensors, measure)
   }
 
-  claim if succeeds and measure is :taped(layout) {
-    add_span.calls.size == layout.arcs.size and add_sensor_mark.calls.size == layout.sensors.size
-  }
-
+  claim if succeeds and measure is :taped(layout) { add_arc.calls.size == layout.arcs.size }
   claim before add_table_row(_, _, reading, direction) {
     direction < design.ring.cells.size
       and reading == read(design.ring.sensors, design.ring.cells, direction)
@@ -78,26 +91,40 @@ pub fn write<E>(design: Design, measure: Measure, send: fn([u8]) fails E) {
   var out = Page()
   add_summary(edit out, design, measure)
   add_drawing(edit out, design.ring.cells, send)
+  add_arcs_heading(edit out, measure.unit())
   if measure is :taped(layout) {
-    add_arc_marks(edit out, layout.arcs, send)
-    add_sensor_marks(edit out, layout.sensors, send)
+    add_spans(edit out, layout.arcs, send)
   } else {
     proof is_partly_bare(design.ring)
-    add_arcs_to_paint(edit out, design.ring.cells, send)
+    add_painted_arcs(edit out, design.ring.cells, send)
     prove every at in 0..angles.full_turn {
       not has_color(design.ring.cells, at, not is_in_listed_arc(at))
     }
-
-    add_sensor_angles(edit out, design.ring.sensors, send)
-    proof sensors_are_over_cells(design.ring)
   }
 
+  add_sensors(edit out, design.ring.sensors, measure, send)
+  proof sensors_are_over_cells(design.ring)
   add_decoding_table(edit out, design.ring, send)
   out.finish(send)
 }
 
 spec fn is_in_listed_arc(at: Int) -> Bool {
-  any add_arc(_, from, to) returned _ { is_between(from, at, to) }
+  any add_arc(_, from, to) returned _ {
+    from is :angle(start) and to is :angle(end) and is_between(start, at, end)
+  }
+}
+
+// These are the marks of the first span that hasn't been listed yet.
+spec fn are_next_marks(from: Place, to: Place, spans: [Span]) -> Bool {
+  spans.get(add_arc.calls.size) is some(span) and from == :mark(span.from) and to == :mark(span.to)
+}
+
+spec fn is_sensor_place(place: Place, sensor: Int, sensors: Int, measure: Measure) -> Bool {
+  if measure is :taped(layout) {
+    place is :mark(mark) and layout.sensors.get(sensor) == mark
+  } else {
+    place is :angle(angle) and angles.is_nearest(angle, sensor, sensors)
+  }
 }
 
 spec fn is_in_table(direction: Int) -> Bool {
@@ -189,7 +216,25 @@ inline fn draw_cells(bits: u64, edit line: [u8]) {
   for at in 0..cells_per_row by 6 { line.store_le64(at, six_cells(bits >> at)) }
 }
 
-fn add_arcs_to_paint<E>(edit out: Page, cells: Cells, send: fn([u8]) fails E) {
+inline fn add_arcs_heading(edit out: Page, unit: Unit) {
+  out.add("\nARCS TO PAINT\nPaint clockwise between these ")
+  out.add(unit.places)
+  out.add(" from the pointer. An arc may cross 0.\n")
+  out.add("   from       to\n")
+}
+
+fn add_spans<E>(edit out: Page, spans: [Span], send: fn([u8]) fails E) {
+  claim before add_arc(_, from, to) { are_next_marks(from, to, spans) }
+  claim if succeeds { add_arc.calls.size == spans.size }
+
+  for span in spans {
+    add_arc(edit out, :mark(span.from), :mark(span.to))
+    out.make_room(send)
+  }
+}
+
+// Lists each arc as it's found, since gathering them first, as a layout does, would need the heap.
+fn add_painted_arcs<E>(edit out: Page, cells: Cells, send: fn([u8]) fails E) {
   proved require cells.size > 0, arcs.has_bare_cell(cells)
   claim if succeeds {
     every cell in 0..cells.size {
@@ -199,114 +244,97 @@ fn add_arcs_to_paint<E>(edit out: Page, cells: Cells, send: fn([u8]) fails E) {
     }
   }
 
-  out.add("\nARCS TO PAINT\n")
-  out.add("Paint clockwise between these angles from the pointer. An arc may cross 0.\n")
-  out.add("   from       to\n")
   var next = arcs.first_painted(cells)
   while next is some(arc) {
     invariant if next is some(coming) { arcs.is_whole_arc(coming, cells) }
-    invariant every add_arc(_, start, end) returned _ { encloses_only_paint(start, end, cells) }
+    invariant every add_arc(_, first, last) returned _ {
+      first is :angle(start) and last is :angle(end) and encloses_only_paint(start, end, cells)
+    }
+
     invariant every cell in 0..cells.size {
       if cells.is_painted(cell) and not arcs.is_to_come(cell, next, cells) {
-        any add_arc(_, start, end) returned _ { encloses(start, end, cell, cells.size) }
+        any add_arc(_, first, last) returned _ {
+          first is :angle(start) and last is :angle(end) and encloses(start, end, cell, cells.size)
+        }
       }
     }
 
     (from, to) = angles.of_arc(arc, cells.size)
     proof arc_is_right(arc, cells, from, to)
-    add_arc(edit out, from, to)
+    add_arc(edit out, :angle(from), :angle(to))
     out.make_room(send)
     next = arcs.next_painted(cells, arc)
   }
 }
 
-inline fn add_arc(edit out: Page, from: Angle, to: Angle) {
-  claim out.unsent() == (old out).unsent() + angle_text(from) + "  ".bytes + angle_text(to) + ['\n']
+inline fn add_arc(edit out: Page, from: Place, to: Place) {
+  claim out.unsent() == (old out).unsent() + place_text(from) + "  ".bytes + place_text(to) + ['\n']
 
-  out.add_chars(degrees(from, ' '), 8)
+  out.add_chars(spell_place(from, ' '), 8)
   out.add_chars(' ', 1)
-  out.add_chars(degrees(to, '\n'), 8)
+  out.add_chars(spell_place(to, '\n'), 8)
 }
 
-fn add_sensor_angles<E>(edit out: Page, sensors: SensorCount, send: fn([u8]) fails E) {
-  claim before add_sensor(_, sensor, angle) {
-    sensor == add_sensor.calls.size and angles.is_nearest(angle, sensor, sensors)
+fn add_sensors<E>(edit out: Page, sensors: SensorCount, measure: Measure, send: fn([u8]) fails E) {
+  claim before add_sensor(_, sensor, place) {
+    sensor == add_sensor.calls.size and is_sensor_place(place, sensor, sensors, measure)
   }
 
-  claim every add_sensor(_, sensor, angle) returned _ {
-    sensor < sensors and angles.is_nearest(angle, sensor, sensors)
+  claim every add_sensor(_, sensor, place) returned _ {
+    sensor < sensors and is_sensor_place(place, sensor, sensors, measure)
   }
 
   claim if succeeds { add_sensor.calls.size == sensors }
 
-  out.add("\nSENSORS\n")
-  out.add("Fix them to the mast, at these angles from north. A sensor reads 1 over paint.\n")
-  out.add("sensor  degrees\n")
+  add_sensors_heading(edit out, measure.unit())
   for sensor in 0..sensors {
-    add_sensor(edit out, sensor, angles.of_fraction(sensor, sensors))
+    place: Place = match measure {
+      :taped(layout) => :mark(layout.sensors[sensor])
+      else => :angle(angles.of_fraction(sensor, sensors))
+    }
+
+    add_sensor(edit out, sensor, place)
     out.make_room(send)
   }
 }
 
-inline fn add_sensor(edit out: Page, sensor: Size, angle: Angle) {
+inline fn add_sensors_heading(edit out: Page, unit: Unit) {
+  out.add("\nSENSORS\nFix them to the mast, at these ")
+  out.add(unit.places)
+  out.add(" from north. A sensor reads 1 over paint.\nsensor  ")
+  out.add(unit.column)
+  out.add("\n")
+}
+
+inline fn add_sensor(edit out: Page, sensor: Size, place: Place) {
   claim out.unsent()
     == (old out).unsent()
       + "  ".bytes
       + four_digits(sensor)
       + "  ".bytes
-      + angle_text(angle)
+      + place_text(place)
       + ['\n']
 
   out.add_chars(spaces, 2)
   out.add_chars(four_wide(sensor), 6)
-  out.add_chars(degrees(angle, '\n'), 8)
+  out.add_chars(spell_place(place, '\n'), 8)
 }
 
-fn add_arc_marks<E>(edit out: Page, spans: [Span], send: fn([u8]) fails E) {
-  claim before add_span(_, span) { spans.get(add_span.calls.size) == span }
-  claim if succeeds { add_span.calls.size == spans.size }
+// Spells a place seven characters wide, and then one more character.
+inline fn spell_place(place: Place, after: u8) -> Chars {
+  claim result.le_bytes() == place_text(place) + [after]
 
-  out.add("\nARCS TO PAINT\n")
-  out.add("Paint clockwise between these millimeters from the pointer. An arc may cross 0.\n")
-  out.add("   from       to\n")
-  for span in spans {
-    add_span(edit out, span)
-    out.make_room(send)
+  match place {
+    :angle(angle) => degrees(angle, after)
+    :mark(mark) => millimeters(mark, after)
   }
 }
 
-fn add_span(edit out: Page, span: Span) {
-  claim out.unsent()
-    == (old out).unsent() + mark_text(span.from) + "  ".bytes + mark_text(span.to) + ['\n']
-
-  out.add_chars(millimeters(span.from, ' '), 8)
-  out.add_chars(' ', 1)
-  out.add_chars(millimeters(span.to, '\n'), 8)
-}
-
-fn add_sensor_marks<E>(edit out: Page, marks: [Mark], send: fn([u8]) fails E) {
-  claim before add_sensor_mark(_, sensor, mark) {
-    sensor == add_sensor_mark.calls.size and marks.get(sensor) == mark
+spec fn place_text(place: Place) -> [u8] {
+  match place {
+    :angle(angle) => angle_text(angle)
+    :mark(mark) => mark_text(mark)
   }
-
-  claim if succeeds { add_sensor_mark.calls.size == marks.size }
-
-  out.add("\nSENSORS\n")
-  out.add("Fix them to the mast, at these millimeters from north. A sensor reads 1 over paint.\n")
-  out.add("sensor       mm\n")
-  for sensor, mark in marks {
-    add_sensor_mark(edit out, sensor, mark)
-    out.make_room(send)
-  }
-}
-
-fn add_sensor_mark(edit out: Page, sensor: Size, mark: Mark) {
-  claim out.unsent()
-    == (old out).unsent() + "  ".bytes + four_digits(sensor) + "  ".bytes + mark_text(mark) + ['\n']
-
-  out.add_chars(spaces, 2)
-  out.add_chars(four_wide(sensor), 6)
-  out.add_chars(millimeters(mark, '\n'), 8)
 }
 
 simd fn add_decoding_table<E>(edit out: Page, ring: Ring, send: fn([u8]) fails E) {
