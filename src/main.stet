@@ -1,103 +1,43 @@
 // weathervane SENSORS DIRECTIONS [--budget STEPS] [--diameter MM] [--stripe WIDTH] [--tape]
 //
 // Designs one painted ring and its sensor positions, so that only one sensor changes at each step.
+part main_terms
+
 import cli
 import io
-import ./command_line { read_options }
+import ./command_line { Options, read_options }
 import ./counting
-import ./designer { NoDesign }
+import ./designer { Design, NoDesign, Width }
 import ./lengths
 import ./refusals
-import ./report
+import ./report { Measure }
+import ./ring { Ring }
 import ./stripes
-import ./tape
+import ./tape { NoLayout }
 import ./wide_rings { has_no_wide_ring }
 
 fn main() -> u8 {
-  // It searches once, for what was asked, and prints only a design for that.
+  // It searches once, for what was asked, and prints only that design, measured as was asked.
   claim designer.design.calls.size <= 1
   claim before designer.design(sensors, directions, budget, wanted) {
-    last read_options returned asked
-      and sensors == asked.sensors
-      and directions == asked.directions
-      and budget == asked.budget
-      and wanted == asked.width()
+    last read_options returned asked and is_right_search(asked, sensors, directions, budget, wanted)
   }
 
-  claim before report.write(design) {
-    last read_options returned asked
-      and design.ring.sensors == asked.sensors
-      and design.ring.cells.size == asked.directions
-  }
-
-  // No stripe is narrower than was asked, and wider ones are only ruled out if no ring has them.
-  claim before report.write(design) {
-    width = stripes.narrowest(design.ring.cells)
-    last read_options returned asked
-      and asked.is_wide_enough(width)
-      and (design.wider is not some(:ruled_out)
-        or has_no_wide_ring(asked.sensors, asked.directions, width + 1))
-  }
-
-  // A tape doesn't change the design. Its marks are that ring's, and give that ring's readings.
-  claim before report.write(design) { last designer.design returned found and design == found }
   claim before report.write(design, measure) {
     last read_options returned asked
-      and (measure is :taped(_)) == asked.tape
-      and if measure is :taped(marks) {
-        asked.diameter is some(diameter)
-          and marks.is_accurate(design.ring, diameter)
-          and marks.reads_as(design.ring, diameter)
-      }
+      and last designer.design returned found
+      and design == found
+      and is_right_design(asked, design)
+      and is_right_measure(asked, measure, design.ring)
   }
 
-  // No marked stripe is shorter than the millimeters that were asked for.
-  claim before report.write(_, measure) {
-    last read_options returned asked
-      and if measure is :taped(marks) and asked.stripe is some(:length(length)) {
-        asked.diameter is some(diameter) and marks.stripes_reach(length.hundredths, diameter)
-      }
-  }
-
-  // Marks are only refused as too narrow if one of their stripes is shorter than that.
-  claim before refusals.report_no_layout(reason) {
-    if reason is :too_narrow(_) {
-      last read_options returned asked
-        and asked.stripe is some(:length(length))
-        and asked.diameter is some(diameter)
-        and last tape.mark_ring returned some(marks)
-        and not marks.stripes_reach(length.hundredths, diameter)
-    }
-  }
-
-  // Once there are marks, any length that's shown is their shortest stripe's, rounded down.
-  claim before lengths.spell(shown) {
-    every tape.mark_ring(_, diameter) returned layout {
-      if layout is some(marks) {
-        marks.stripes_reach(shown, diameter) and not marks.stripes_reach(shown + 1, diameter)
-      }
-    }
-  }
-
-  // A ring is only too small for a tape, and only if its cells are 2 mm or less.
-  claim before refusals.report_no_layout(reason) {
-    if reason is :too_small(directions) {
-      last read_options returned asked
-        and asked.tape
-        and directions == asked.directions
-        and asked.diameter is some(diameter)
-        and not tape.has_long_cells(directions, diameter)
-    }
-  }
-
-  // It only exits with 1 if there's no ring, or none whose stripes are as wide as was asked.
+  // Its refusals are true, and so is any length that it shows for a tape.
   claim if result == 1 {
-    any read_options returned asked {
-      counting.has_no_ring(asked.sensors, asked.directions)
-        or (asked.width() is :at_least(cells)
-          and has_no_wide_ring(asked.sensors, asked.directions, cells.value()))
-    }
+    any read_options returned asked { is_impossible(asked) }
   }
+
+  claim before refusals.report_no_layout(reason) { is_true_tape_refusal(reason) }
+  claim before lengths.spell(shown) { is_shortest_if_marked(shown) }
 
   // Giving up is never mistaken for there being no ring, or for success.
   claim (result == 1)
