@@ -30,8 +30,8 @@ pub fn obstacle(sensors: SensorCount, directions: Int) -> Obstacle? {
 
   // In a full turn, every sensor crosses both edges of every painted arc, and each step is exactly
   // one such crossing.
-  steps_per_arc = 2 * sensors
-  if directions % steps_per_arc != 0 { return :not_a_multiple(steps_per_arc) }
+  crossings_per_arc = 2 * sensors
+  if directions % crossings_per_arc != 0 { return :not_a_multiple(crossings_per_arc) }
 
   none
 }

@@ -40,9 +40,9 @@ proof fn keeps_limits(sensors: SensorCount, paint: [Bool], readings: [Reading]) 
   necklaces.one_parity_is_scarce(sensors)
 }
 
-// Returns the direction that's this many steps on, which is at most a full circle.
-pub spec fn later(direction: Int, steps: Int, circle: Int) -> Int {
-  if direction + steps >= circle { direction + steps - circle } else { direction + steps }
+// Returns the direction that's this many cells on, which is at most a full circle.
+pub spec fn later(direction: Int, distance: Int, circle: Int) -> Int {
+  if direction + distance >= circle { direction + distance - circle } else { direction + distance }
 }
 
 spec fn gap_rotates(sensors: SensorCount, gap: Int, readings: [Reading], direction: Int) -> Bool {

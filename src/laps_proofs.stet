@@ -17,8 +17,8 @@ pub spec fn lap_from(plan: Plan, readings: [Reading], first: Int) -> Lap {
   }
 }
 
-spec fn reading_after(readings: [Reading], first: Int, steps: Int) -> Reading {
-  readings.get(later(first, steps, readings.size)) else 0
+spec fn reading_after(readings: [Reading], first: Int, distance: Int) -> Reading {
+  readings.get(later(first, distance, readings.size)) else 0
 }
 
 pub proof fn ring_has_lap(plan: Plan, paint: List<Bool>, readings: List<Reading>, first: Size) {
@@ -188,11 +188,13 @@ proof fn necklaces_differ_within_gap(
   gap: Int,
   readings: [Reading],
   direction: Int,
-  steps: Int,
+  distance: Int,
 ) {
-  require is_single_track(sensors, gap, readings), 0 <= direction < readings.size, 0 < steps < gap
+  require is_single_track(sensors, gap, readings),
+    0 <= direction < readings.size,
+    0 < distance < gap
 
-  spec other = readings[later(direction, steps, readings.size)]
+  spec other = readings[later(direction, distance, readings.size)]
   claim necklaces.containing(other, sensors) != necklaces.containing(readings[direction], sensors)
 
   if necklaces.containing(other, sensors) == necklaces.containing(readings[direction], sensors) {

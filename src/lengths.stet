@@ -1,9 +1,12 @@
-// Lengths in millimeters, along the circle that the sensors read. All but marks are in hundredths.
+// Lengths in millimeters, along the circle that the sensors read.
 import big { Integer }
 import ./cells { CellCount }
 
 // A length that the user gives.
 pub data Length { hundredths: Int } where 0 < hundredths <= 1_000_000
+
+// A length that the tool works out, in hundredths of a millimeter.
+pub type Hundredths = Size
 
 // A place on a tape measure, in whole millimeters. The largest circle is 31415.93 long.
 pub type Mark = Int where 0 <= it <= 31_416
@@ -29,7 +32,9 @@ pub fn Length.parse(text: Str) -> Length? {
   if 0 < hundredths <= 1_000_000 { Length { hundredths: Int(hundredths) } } else { none }
 }
 
-pub fn spell(hundredths: Size) -> Text { "{hundredths / 100}.{(hundredths % 100).zero_pad(2)}" }
+pub fn spell(hundredths: Hundredths) -> Text {
+  "{hundredths / 100}.{(hundredths % 100).zero_pad(2)}"
+}
 
 // Pi is cut off after 24 decimals, so a length is never overstated. Nor is it understated, as no
 // fraction that a ring's sizes can make comes this close to pi.
@@ -37,16 +42,16 @@ const pi_units: i128 = 3_141_592_653_589_793_238_462_643
 const units_in_one: i128 = 1_000_000_000_000_000_000_000_000
 
 // Returns the length of this many cells, rounded down.
-pub fn of_cells(count: CellCount, directions: CellCount, diameter: Length) -> Size {
+pub fn of_cells(count: CellCount, directions: CellCount, diameter: Length) -> Hundredths {
   require count <= directions, directions > 0
   claim reaches(count, directions, diameter, result)
   claim not reaches(count, directions, diameter, result + 1)
 
-  Size(pi_units * diameter.hundredths * count / (units_in_one * directions))
+  Hundredths(pi_units * diameter.hundredths * count / (units_in_one * directions))
 }
 
 // Returns the length of the whole circle, rounded down.
-pub fn of_circle(diameter: Length) -> Size { of_cells(1, 1, diameter) }
+pub fn of_circle(diameter: Length) -> Hundredths { of_cells(1, 1, diameter) }
 
 // There's at least this much between the two marks, both ways around the circle.
 pub spec fn are_apart(a: Int, b: Int, diameter: Length, hundredths: Int) -> Bool {

@@ -81,7 +81,7 @@ fn drawing(cells: [Bool]) -> Text {
 // A cell's edges are half a step to each side of its angle, so that a direction such as north is in
 // the middle of its reading, and not on a boundary.
 fn arcs_to_paint(cells: [Bool], tape: F64?) -> Text {
-  half_steps = 2 * cells.size
+  half_cells = 2 * cells.size
   var text = "ARCS TO PAINT\n"
   text.add("Paint clockwise between these {unit(tape)} from the pointer. An arc may cross 0.\n")
   text.add("   from       to\n")
@@ -90,8 +90,8 @@ fn arcs_to_paint(cells: [Bool], tape: F64?) -> Text {
 
     var last = first
     while cells[(last + 1) % cells.size] { last = (last + 1) % cells.size }
-    from = (2 * first - 1).floor_mod(half_steps)
-    text.add("{place(from, half_steps, tape)}  {place(2 * last + 1, half_steps, tape)}\n")
+    from = (2 * first - 1).floor_mod(half_cells)
+    text.add("{place(from, half_cells, tape)}  {place(2 * last + 1, half_cells, tape)}\n")
   }
 
   text

@@ -45,8 +45,8 @@ pub fn report_no_layout(reason: NoLayout) -> u8 {
   match reason {
     :too_small(directions) => {
       why = "marked in whole millimeters, it would misread some directions"
-      (ample, forgiving) = (tape.ample_diameter(directions), tape.forgiving_diameter(directions))
-      hint = "Any --diameter from {ample} works if you build exactly on the marks. "
+      (tight, forgiving) = (tape.tight_diameter(directions), tape.forgiving_diameter(directions))
+      hint = "Any --diameter from {tight} works if you build exactly on the marks. "
         + "From {forgiving}, each edge and sensor may be half a millimeter off its mark. "
         + "Or leave out --tape."
       report_error(exit_cannot_tape, "this ring is too small for --tape: {why}. {hint}")

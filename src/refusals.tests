@@ -94,7 +94,7 @@ test "refuses a tape whose marks give a shorter stripe than was asked" with scen
   (arguments, shortest) = each(
     ("9 360 --stripe 4.8mm --diameter 280", "4.00"),
     ("9 360 --stripe 4.01mm --diameter 230", "4.00"),    // This is an advised diameter.
-    ("3 6 --diameter 100 --stripe 157.01mm", "157.00"),  // This is a gap.
+    ("3 6 --diameter 100 --stripe 157.01mm", "157.00"),  // This stripe is bare.
     ("8 16 --diameter 100 --stripe 58.16mm", "58.15"),   // This arc crosses 0.
   )
   stderr = "weathervane: a stripe is too narrow with --tape: marked in whole millimeters, it would "

@@ -2,7 +2,7 @@
 part report_proofs
 
 import masks
-import ./angles { Angle, is_between, is_in_cell, is_within_step }
+import ./angles { Angle, is_between, is_in_cell, is_in_direction }
 import ./arcs
 import ./cells { CellCount, Cells }
 import ./designer { Design }
@@ -48,7 +48,7 @@ pub fn write<E>(design: Design, measure: Measure, send: fn([u8]) fails E) {
   claim before add_table_row(_, _, reading, direction) {
     measure is :taped(_) or every add_sensor(_, sensor, place) returned _ {
       place is :angle(angle) and every wind in -angles.full_turn..angles.full_turn {
-        if is_within_step(wind, direction, design.ring.cells.size, 2) {
+        if is_in_direction(wind, direction, design.ring.cells.size, 2) {
           is_in_listed_arc((angle - wind).floor_mod(angles.full_turn)) == is_set(reading, sensor)
         }
       }

@@ -1,9 +1,9 @@
 // Why a vane that's built from the report gives the readings in its table.
 part of report
 
-spec fn encloses(from: Int, to: Int, cell: Int, steps: Int) -> Bool {
+spec fn encloses(from: Int, to: Int, cell: Int, directions: Int) -> Bool {
   every at in 0..angles.full_turn {
-    if is_in_cell(at, cell, steps) { is_between(from, at, to) }
+    if is_in_cell(at, cell, directions) { is_between(from, at, to) }
   }
 }
 
@@ -48,7 +48,7 @@ proof fn sensors_are_over_cells(ring: Ring) {
       every angle: Angle {
         every wind in -angles.full_turn..angles.full_turn {
           if angles.is_nearest(angle, sensor, ring.sensors)
-              and is_within_step(wind, direction, ring.cells.size, 2) {
+              and is_in_direction(wind, direction, ring.cells.size, 2) {
             has_color(
               ring.cells,
               (angle - wind).floor_mod(angles.full_turn),
@@ -66,11 +66,11 @@ proof fn sensors_are_over_cells(ring: Ring) {
 proof fn sensor_is_over_color(ring: Ring, sensor: Int, angle: Int, direction: Int, wind: Int) {
   require 0 <= sensor < ring.sensors, 0 <= direction < ring.cells.size
   require angles.is_nearest(angle, sensor, ring.sensors)
-  require is_within_step(wind, direction, ring.cells.size, 2)
+  require is_in_direction(wind, direction, ring.cells.size, 2)
 
   spec color = is_set(read(ring.sensors, ring.cells, direction), sensor)
   claim has_color(ring.cells, (angle - wind).floor_mod(angles.full_turn), color)
 
-  spec steps = ring.cells.size
-  angles.sensor_is_over_cell(sensor, ring.sensors, angle, direction, steps, wind)
+  spec directions = ring.cells.size
+  angles.sensor_is_over_cell(sensor, ring.sensors, angle, direction, directions, wind)
 }

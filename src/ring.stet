@@ -27,7 +27,9 @@ pub type Ring {
     }
   }
 
+// How many cells there are from one sensor to the next.
 type Gap = CellCount
+
 type Table = [u16; necklace_count]
 
 const absent = 0xffff
@@ -157,10 +159,10 @@ pub fn read(sensors: SensorCount, cells: Cells, direction: Size) -> Reading {
     is_set(result, sensor) == (sensor < sensors and sees_paint(sensors, cells, direction, sensor))
   }
 
-  spacing = cells.size / sensors
+  gap = cells.size / sensors
   var reading: Reading = 0
   for sensor in 0..sensors {
-    cell = around(sensor * spacing - direction, cells.size)
+    cell = around(sensor * gap - direction, cells.size)
     reading |= u16(cells.is_painted(cell)) << sensor
   }
 

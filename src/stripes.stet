@@ -1,4 +1,4 @@
-// A stripe is a painted arc or a gap between arcs. It runs from one edge of the paint to the next.
+// A stripe runs from one edge of the paint to the next, so it's either painted or bare.
 import ./cells { Cells }
 
 // Returns how many cells the narrowest stripe has. A ring of one color is one stripe.

@@ -3,14 +3,14 @@ part tape_proofs
 
 import ./arcs { Arc }
 import ./cells { CellCount, Cells }
-import ./lengths { Length, Mark, cell_grains, grains, is_nearest_mark }
+import ./lengths { Hundredths, Length, Mark, cell_grains, grains, is_nearest_mark }
 import ./ring { Ring, is_partly_bare, sees_paint }
 
 // Arcs are measured from the pointer, and sensors from north.
 pub type Layout {
   pub readonly arcs: List<Span>,
   pub readonly sensors: List<Mark>,
-  pub readonly shortest_stripe: Size,  // between its marks, in hundredths and rounded down
+  pub readonly shortest_stripe: Hundredths,  // between its marks, rounded down
 }
 
 // The paint runs clockwise from one mark to the other, over the cells of `arc`.
@@ -49,9 +49,9 @@ spec fn Layout.reads_right(
   direction: Int,
   past: Int,
 ) -> Bool {
-  steps = ring.cells.size
-  at = grains(@sensors.get(sensor) else 0, steps) - direction * cell_grains(diameter) - past
-  seen = any span in @arcs { span.has(at, steps, diameter) }
+  directions = ring.cells.size
+  at = grains(@sensors.get(sensor) else 0, directions) - direction * cell_grains(diameter) - past
+  seen = any span in @arcs { span.has(at, directions, diameter) }
   seen == sees_paint(ring.sensors, ring.cells, direction, sensor)
     or (past > 0 and seen == sees_paint(ring.sensors, ring.cells, direction + 1, sensor))
 }
@@ -68,7 +68,7 @@ spec fn are_all_apart(edges: [Mark], diameter: Length, hundredths: Int) -> Bool 
 }
 
 // Why whole millimeters won't do: the vane would misread, or a stripe would be too short.
-pub type NoLayout = too_small(directions: CellCount) | too_narrow(shortest: Size)
+pub type NoLayout = too_small(directions: CellCount) | too_narrow(shortest: Hundredths)
 
 // Marks the ring, with no stripe shorter between its marks than `least_stripe`, if that's given.
 pub fn lay_out(ring: Ring, diameter: Length, least_stripe: Length? = none) -> Layout {
@@ -91,20 +91,20 @@ fn mark_ring(ring: Ring, diameter: Length) -> Layout? {
     }
   }
 
-  steps = ring.cells.size
+  directions = ring.cells.size
   sensors = List.filled_by(ring.sensors, sensor => lengths.mark(sensor, ring.sensors, diameter))
   proof is_partly_bare(ring)
   var spans = List<Span>(), next = arcs.first_painted(ring.cells)
   while next is some(arc) {
-    invariant every cell in 0..steps {
+    invariant every cell in 0..directions {
       if ring.cells.is_painted(cell) and not arcs.is_to_come(cell, next, ring.cells) {
         any span in spans { arcs.covers(span.arc, cell) }
       }
     }
 
-    before = if arc.first == 0 { steps - 1 } else { arc.first - 1 }
-    from = try mark_edge(before, steps, sensors, diameter)
-    to = try mark_edge(arc.last, steps, sensors, diameter)
+    before = if arc.first == 0 { directions - 1 } else { arc.first - 1 }
+    from = try mark_edge(before, directions, sensors, diameter)
+    to = try mark_edge(arc.last, directions, sensors, diameter)
     spans.push(Span { arc, from, to })
     next = arcs.next_painted(ring.cells, arc)
   }
@@ -117,21 +117,24 @@ fn mark_ring(ring: Ring, diameter: Length) -> Layout? {
 
 // Marks the edge between this cell and the next. Each sensor has to cross it between the two
 // directions in which it reads those cells, and rounding moves both the edge and the sensor.
-fn mark_edge(cell: Size, steps: CellCount, sensors: [Mark], diameter: Length) -> Mark? {
+fn mark_edge(cell: Size, directions: CellCount, sensors: [Mark], diameter: Length) -> Mark? {
   claim if result is some(mark) {
-    is_nearest_mark(mark, 2 * cell + 1, 2 * steps, diameter)
-      and is_crossed_in_time(mark, cell, sensors, steps, diameter)
+    is_nearest_mark(mark, 2 * cell + 1, 2 * directions, diameter)
+      and is_crossed_in_time(mark, cell, sensors, directions, diameter)
   }
 
-  claim if has_long_cells(steps, diameter) and are_evenly_spaced(sensors, steps, diameter) {
+  claim if has_long_cells(directions, diameter)
+      and are_evenly_spaced(sensors, directions, diameter) {
     result is not none
   }
 
-  edge = lengths.mark(2 * cell + 1, 2 * steps, diameter)
+  edge = lengths.mark(2 * cell + 1, 2 * directions, diameter)
   for sensor, mounted in sensors {
-    cells_apart = cell - sensor * (steps / sensors.size)
-    proof long_cells_absorb_rounding(edge, cell, mounted, sensor, sensors.size, steps, diameter)
-    if not lengths.is_just_over(edge - mounted, cells_apart, steps, diameter) { return none }
+    cells_apart = cell - sensor * (directions / sensors.size)
+    proof long_cells_absorb_rounding(
+      edge, cell, mounted, sensor, sensors.size, directions, diameter,
+    )
+    if not lengths.is_just_over(edge - mounted, cells_apart, directions, diameter) { return none }
   }
 
   edge
@@ -141,8 +144,8 @@ fn edges_of(spans: [Span]) -> List<Mark> {
   spans.map(span => span.from) + spans.map(span => span.to)
 }
 
-// Returns how far apart the nearest two edges are along the circle, in hundredths and rounded down.
-fn least_distance(edges: [Mark], diameter: Length) -> Size {
+// Returns how far apart the nearest two edges are along the circle, rounded down.
+fn least_distance(edges: [Mark], diameter: Length) -> Hundredths {
   require edges.size >= 2
   claim every hundredths: Int {
     are_all_apart(edges, diameter, hundredths) == (hundredths <= result)
@@ -166,11 +169,11 @@ fn least_distance(edges: [Mark], diameter: Length) -> Size {
 
   proof order_does_not_matter(edges, marks, diameter, least)
   proof order_does_not_matter(edges, marks, diameter, least + 1)
-  Size(least)
+  Hundredths(least)
 }
 
-// Every ring can be laid out at a diameter of this many millimeters, or more.
-pub fn ample_diameter(directions: CellCount) -> Size {
+// From this many millimeters every ring can be laid out, though with almost nothing to spare.
+pub fn tight_diameter(directions: CellCount) -> Size {
   claim every diameter: Length {
     if diameter.hundredths >= 100 * result { has_long_cells(directions, diameter) }
   }
@@ -200,34 +203,35 @@ pub proof fn can_be_built_by_hand(
   mounted: Int,
   direction: Size,
 ) {
-  spec (steps, cell) = (ring.cells.size, cell_grains(diameter))
+  spec (directions, cell_length) = (ring.cells.size, cell_grains(diameter))
 
-  require layout.is_accurate(ring, diameter), diameter.hundredths >= 100 * forgiving_diameter(steps)
-  require sensor < ring.sensors, is_near_mark(mounted, layout.sensors[sensor], steps)
+  require layout.is_accurate(ring, diameter),
+    diameter.hundredths >= 100 * forgiving_diameter(directions)
+  require sensor < ring.sensors, is_near_mark(mounted, layout.sensors[sensor], directions)
   require strokes.size == layout.arcs.size
   require every at, span in layout.arcs {
-    is_near_mark(strokes[at].from, span.from, steps)
-      and is_near_mark(strokes[at].to, span.to, steps)
+    is_near_mark(strokes[at].from, span.from, directions)
+      and is_near_mark(strokes[at].to, span.to, directions)
   }
 
-  spec under_sensor = mounted - direction * cell
+  spec under_sensor = mounted - direction * cell_length
   claim sees_paint(ring.sensors, ring.cells, direction, sensor) == any stroke in strokes {
-    is_on_the_way(stroke.from, under_sensor, stroke.to, steps * cell)
+    is_on_the_way(stroke.from, under_sensor, stroke.to, directions * cell_length)
   }
 
-  spec home = sensor * (steps / ring.sensors)
+  spec home = sensor * (directions / ring.sensors)
   prove every at, span in layout.arcs {
-    is_on_the_way(strokes[at].from, under_sensor, strokes[at].to, steps * cell)
-      == arcs.covers(span.arc, (home - direction).floor_mod(steps))
+    is_on_the_way(strokes[at].from, under_sensor, strokes[at].to, directions * cell_length)
+      == arcs.covers(span.arc, (home - direction).floor_mod(directions))
   } by {
-    spec (before, mark) = (cell_before(span.arc, steps), layout.sensors[sensor])
-    rounding_adds_up(span.from, before, mark, sensor, ring.sensors, steps, diameter)
-    rounding_adds_up(span.to, span.arc.last, mark, sensor, ring.sensors, steps, diameter)
-    stroke_is_seen(span.arc, strokes[at], steps, cell, mounted, home, direction, 0)
+    spec (before, mark) = (cell_before(span.arc, directions), layout.sensors[sensor])
+    rounding_adds_up(span.from, before, mark, sensor, ring.sensors, directions, diameter)
+    rounding_adds_up(span.to, span.arc.last, mark, sensor, ring.sensors, directions, diameter)
+    stroke_is_seen(span.arc, strokes[at], directions, cell_length, mounted, home, direction, 0)
   }
 }
 
 // This many grains are within half a millimeter of the mark.
-spec fn is_near_mark(place: Int, mark: Int, steps: Int) -> Bool {
-  2 * (place - grains(mark, steps)).abs() <= grains(1, steps)
+spec fn is_near_mark(place: Int, mark: Int, directions: Int) -> Bool {
+  2 * (place - grains(mark, directions)).abs() <= grains(1, directions)
 }

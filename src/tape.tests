@@ -13,7 +13,7 @@ fn nearest(exact: F64) -> Int { exact.round().to_int() else panic("it's on the t
 
 fn Pipe.new(cells: [Bool], sensors: Size, diameter: Length) -> Pipe {
   circle = math.pi * F64(diameter.hundredths) / 100.0
-  step = circle / F64(cells.size)
+  cell_length = circle / F64(cells.size)
   var painted = List<(Int, Int)>()
   for first, is_painted in cells {
     before = (first - 1).floor_mod(cells.size)
@@ -21,7 +21,9 @@ fn Pipe.new(cells: [Bool], sensors: Size, diameter: Length) -> Pipe {
 
     var last = first
     while cells[(last + 1) % cells.size] { last = (last + 1) % cells.size }
-    painted.push((nearest((F64(before) + 0.5) * step), nearest((F64(last) + 0.5) * step)))
+    painted.push(
+      (nearest((F64(before) + 0.5) * cell_length), nearest((F64(last) + 0.5) * cell_length))
+    )
   }
 
   mounted = List.filled_by(sensors, sensor => nearest(circle * F64(sensor) / F64(sensors)))
@@ -87,7 +89,7 @@ fn check_against_pipe(ring: Ring, hundredths: Int) -> Bool {
   pipe = Pipe(cells, ring.sensors, diameter)
   layout = mark_ring(ring, diameter) else {
     expect not pipe.reads_as(table)
-    expect hundredths < 100 * ample_diameter(cells.size)
+    expect hundredths < 100 * tight_diameter(cells.size)
     return false
   }
 
@@ -102,7 +104,7 @@ test "a small ring is refused just if it would misread, at every diameter" {
   set_time_limit(120s)
   (sensors, directions) = each((1, 2), (3, 6), (4, 8), (5, 10), (5, 30), (6, 24), (8, 16))
   ring = usual_design(SensorCount(sensors), directions).ring
-  for hundredths in 1..=100 * ample_diameter(directions) {
+  for hundredths in 1..=100 * tight_diameter(directions) {
     _ = check_against_pipe(ring, hundredths)
   }
 }
@@ -116,22 +118,22 @@ test "a ring whose cells are 1 to 3 mm is refused just if it would misread" (a: 
 
 test "every degree needs a pipe of about 220 mm" {
   ring = usual_design(9, 360).ring
-  expect ample_diameter(360) == 230
+  expect tight_diameter(360) == 230
   for millimeters in [100, 200, 210] { expect not check_against_pipe(ring, 100 * millimeters) }
   for millimeters in [219, 230, 10_000] { expect check_against_pipe(ring, 100 * millimeters) }
 }
 
-test "every ring can be laid out at its ample diameter" {
+test "every ring can be laid out at its tight diameter" {
   set_time_limit(120s)
   for_each_request((sensors, directions) => {
-    diameter = Length { hundredths: 100 * ample_diameter(directions) }
+    diameter = Length { hundredths: 100 * tight_diameter(directions) }
     expect mark_ring(usual_design(sensors, directions).ring, diameter) is not none
   })
 }
 
 test "the advised diameters are the least whose cells are over 2 mm, and over 4 mm" {
   for directions in 1..=4096 {
-    advised = [(ample_diameter(directions), 2), (forgiving_diameter(directions), 4)]
+    advised = [(tight_diameter(directions), 2), (forgiving_diameter(directions), 4)]
     for (diameter, cell) in advised {
       expect math.pi * F64(diameter - 1) < F64(cell * directions) < math.pi * F64(diameter)
     }

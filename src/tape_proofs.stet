@@ -1,8 +1,8 @@
 // Why a vane that's built from a layout gives the same readings as the exact ring.
 part of tape
 
-spec fn cell_before(arc: Arc, steps: Int) -> Int {
-  if arc.first == 0 { steps - 1 } else { arc.first - 1 }
+spec fn cell_before(arc: Arc, directions: Int) -> Int {
+  if arc.first == 0 { directions - 1 } else { arc.first - 1 }
 }
 
 spec fn Span.is_accurate(self, cells: Cells, diameter: Length) -> Bool {
@@ -12,8 +12,13 @@ spec fn Span.is_accurate(self, cells: Cells, diameter: Length) -> Bool {
 }
 
 // Going clockwise from the span's start, this many grains from the pointer come before its end.
-spec fn Span.has(self, at: Int, steps: Int, diameter: Length) -> Bool {
-  is_on_the_way(grains(@from, steps), at, grains(@to, steps), steps * cell_grains(diameter))
+spec fn Span.has(self, at: Int, directions: Int, diameter: Length) -> Bool {
+  is_on_the_way(
+    grains(@from, directions),
+    at,
+    grains(@to, directions),
+    directions * cell_grains(diameter),
+  )
 }
 
 spec fn is_on_the_way(from: Int, at: Int, to: Int, circle: Int) -> Bool {
@@ -24,17 +29,22 @@ spec fn is_crossed_in_time(
   edge: Int,
   cell: Int,
   sensors: [Mark],
-  steps: Int,
+  directions: Int,
   diameter: Length,
 ) -> Bool {
   every sensor, mounted in sensors {
-    lengths.is_past_cells(edge - mounted, cell - sensor * (steps / sensors.size), steps, diameter)
+    lengths.is_past_cells(
+      edge - mounted,
+      cell - sensor * (directions / sensors.size),
+      directions,
+      diameter,
+    )
   }
 }
 
-spec fn Span.is_crossed_in_time(self, sensors: [Mark], steps: Int, diameter: Length) -> Bool {
-  is_crossed_in_time(@from, cell_before(@arc, steps), sensors, steps, diameter)
-    and is_crossed_in_time(@to, @arc.last, sensors, steps, diameter)
+spec fn Span.is_crossed_in_time(self, sensors: [Mark], directions: Int, diameter: Length) -> Bool {
+  is_crossed_in_time(@from, cell_before(@arc, directions), sensors, directions, diameter)
+    and is_crossed_in_time(@to, @arc.last, sensors, directions, diameter)
 }
 
 proof fn layout_reads_as_ring(layout: Layout, ring: Ring, diameter: Length) {
@@ -71,18 +81,27 @@ proof fn sensor_reads_right(
   require 0 <= past < cell_grains(diameter)
   claim layout.reads_right(ring, diameter, sensor, direction, past)
 
-  spec steps = ring.cells.size
-  spec home = sensor * (steps / ring.sensors)
-  spec here = (home - direction).floor_mod(steps)
-  spec next = (home - direction - 1).floor_mod(steps)
-  spec mounted = grains(layout.sensors[sensor], steps)
+  spec directions = ring.cells.size
+  spec home = sensor * (directions / ring.sensors)
+  spec here = (home - direction).floor_mod(directions)
+  spec next = (home - direction - 1).floor_mod(directions)
+  spec mounted = grains(layout.sensors[sensor], directions)
   spec at = mounted - direction * cell_grains(diameter) - past
   prove every span in layout.arcs {
-    span.has(at, steps, diameter) == arcs.covers(span.arc, here)
-      or (past > 0 and span.has(at, steps, diameter) == arcs.covers(span.arc, next))
+    span.has(at, directions, diameter) == arcs.covers(span.arc, here)
+      or (past > 0 and span.has(at, directions, diameter) == arcs.covers(span.arc, next))
   } by {
-    spec stroke = Stroke { from: grains(span.from, steps), to: grains(span.to, steps) }
-    stroke_is_seen(span.arc, stroke, steps, cell_grains(diameter), mounted, home, direction, past)
+    spec stroke = Stroke { from: grains(span.from, directions), to: grains(span.to, directions) }
+    stroke_is_seen(
+      span.arc,
+      stroke,
+      directions,
+      cell_grains(diameter),
+      mounted,
+      home,
+      direction,
+      past,
+    )
   }
 
   // Two arcs never touch, so if both cells are painted, one arc has them both.
@@ -95,38 +114,38 @@ proof fn sensor_reads_right(
 proof fn stroke_is_seen(
   arc: Arc,
   stroke: Stroke,
-  steps: Int,
-  cell: Int,
+  directions: Int,
+  cell_length: Int,
   mounted: Int,
   home: Int,
   direction: Int,
   past: Int,
 ) {
-  spec (before, last) = (cell_before(arc, steps), arc.last)
-  spec from_extra = stroke.from - mounted - (before - home) * cell
-  spec to_extra = stroke.to - mounted - (last - home) * cell
+  spec (before, last) = (cell_before(arc, directions), arc.last)
+  spec from_extra = stroke.from - mounted - (before - home) * cell_length
+  spec to_extra = stroke.to - mounted - (last - home) * cell_length
 
-  require arc.first < steps, last < steps, before != last, 0 <= past < cell
-  require 0 < from_extra < cell, 0 < to_extra < cell
+  require arc.first < directions, last < directions, before != last, 0 <= past < cell_length
+  require 0 < from_extra < cell_length, 0 < to_extra < cell_length
 
-  spec at = mounted - direction * cell - past
-  spec is_seen = is_on_the_way(stroke.from, at, stroke.to, steps * cell)
-  claim is_seen == arcs.covers(arc, (home - direction).floor_mod(steps))
-    or (past > 0 and is_seen == arcs.covers(arc, (home - direction - 1).floor_mod(steps)))
+  spec at = mounted - direction * cell_length - past
+  spec is_seen = is_on_the_way(stroke.from, at, stroke.to, directions * cell_length)
+  claim is_seen == arcs.covers(arc, (home - direction).floor_mod(directions))
+    or (past > 0 and is_seen == arcs.covers(arc, (home - direction - 1).floor_mod(directions)))
 
   spec into = home - direction - before
-  cells_on_the_way(into, last - before, from_extra, to_extra, past, cell, steps)
-  cell_is_covered(arc, home - direction, steps)
-  cell_is_covered(arc, home - direction - 1, steps)
+  cells_on_the_way(into, last - before, from_extra, to_extra, past, cell_length, directions)
+  cell_is_covered(arc, home - direction, directions)
+  cell_is_covered(arc, home - direction - 1, directions)
 }
 
-proof fn cell_is_covered(arc: Arc, cell: Int, steps: Int) {
-  spec before = cell_before(arc, steps)
+proof fn cell_is_covered(arc: Arc, cell: Int, directions: Int) {
+  spec before = cell_before(arc, directions)
 
-  require arc.first < steps, arc.last < steps, before != arc.last
+  require arc.first < directions, arc.last < directions, before != arc.last
 
-  claim arcs.covers(arc, cell.floor_mod(steps))
-    == (1 <= (cell - before).floor_mod(steps) <= (arc.last - before).floor_mod(steps))
+  claim arcs.covers(arc, cell.floor_mod(directions))
+    == (1 <= (cell - before).floor_mod(directions) <= (arc.last - before).floor_mod(directions))
 }
 
 // The same, counted from the cell before the arc. The sensor is `into` cells on from there, and
@@ -137,34 +156,36 @@ proof fn cells_on_the_way(
   from_extra: Int,
   to_extra: Int,
   past: Int,
-  cell: Int,
-  steps: Int,
+  cell_length: Int,
+  directions: Int,
 ) {
-  require 0 < from_extra < cell, 0 < to_extra < cell, 0 <= past < cell
-  require -steps < length < steps, length != 0
+  require 0 < from_extra < cell_length, 0 < to_extra < cell_length, 0 <= past < cell_length
+  require -directions < length < directions, length != 0
 
-  spec is_seen = (into * cell - from_extra - past).floor_mod(steps * cell)
-    < (length * cell + to_extra - from_extra).floor_mod(steps * cell)
-  claim is_seen == (1 <= into.floor_mod(steps) <= length.floor_mod(steps))
-    or (past > 0 and is_seen == (1 <= (into - 1).floor_mod(steps) <= length.floor_mod(steps)))
+  spec is_seen = (into * cell_length - from_extra - past).floor_mod(directions * cell_length)
+    < (length * cell_length + to_extra - from_extra).floor_mod(directions * cell_length)
+  claim is_seen == (1 <= into.floor_mod(directions) <= length.floor_mod(directions))
+    or (past > 0
+      and is_seen == (1 <= (into - 1).floor_mod(directions) <= length.floor_mod(directions)))
 
-  around(into - 1, cell - from_extra - past, cell, steps)
-  around(into - 2, 2 * cell - from_extra - past, cell, steps)
-  around(length, to_extra - from_extra, cell, steps)
-  around(length - 1, cell + to_extra - from_extra, cell, steps)
+  around(into - 1, cell_length - from_extra - past, cell_length, directions)
+  around(into - 2, 2 * cell_length - from_extra - past, cell_length, directions)
+  around(length, to_extra - from_extra, cell_length, directions)
+  around(length - 1, cell_length + to_extra - from_extra, cell_length, directions)
 }
 
 // Whole circles drop out of a distance, and leave the part of a cell as it was.
-proof fn around(count: Int, rest: Int, cell: Int, steps: Int) {
-  require steps > 0
-  claim if 0 <= rest < cell {
-    (count * cell + rest).floor_mod(steps * cell) == count.floor_mod(steps) * cell + rest
+proof fn around(count: Int, rest: Int, cell_length: Int, directions: Int) {
+  require directions > 0
+  claim if 0 <= rest < cell_length {
+    (count * cell_length + rest).floor_mod(directions * cell_length)
+      == count.floor_mod(directions) * cell_length + rest
   }
 }
 
-spec fn are_evenly_spaced(sensors: [Mark], steps: Int, diameter: Length) -> Bool {
+spec fn are_evenly_spaced(sensors: [Mark], directions: Int, diameter: Length) -> Bool {
   sensors.size > 0
-    and steps % sensors.size == 0
+    and directions % sensors.size == 0
     and every sensor, mark in sensors { is_nearest_mark(mark, sensor, sensors.size, diameter) }
 }
 
@@ -174,14 +195,19 @@ proof fn long_cells_absorb_rounding(
   mounted: Int,
   sensor: Size,
   sensors: Size,
-  steps: Size,
+  directions: Size,
   diameter: Length,
 ) {
-  require sensors > 0, steps > 0, is_nearest_mark(edge, 2 * cell + 1, 2 * steps, diameter)
-  claim if has_long_cells(steps, diameter)
-      and steps % sensors == 0
+  require sensors > 0, directions > 0, is_nearest_mark(edge, 2 * cell + 1, 2 * directions, diameter)
+  claim if has_long_cells(directions, diameter)
+      and directions % sensors == 0
       and is_nearest_mark(mounted, sensor, sensors, diameter) {
-    lengths.is_past_cells(edge - mounted, cell - sensor * (steps / sensors), steps, diameter)
+    lengths.is_past_cells(
+      edge - mounted,
+      cell - sensor * (directions / sensors),
+      directions,
+      diameter,
+    )
   }
 }
 
@@ -197,14 +223,14 @@ proof fn rounding_adds_up(
   mounted: Int,
   sensor: Size,
   sensors: Size,
-  steps: Size,
+  directions: Size,
   diameter: Length,
 ) {
-  require sensors > 0, steps > 0, steps % sensors == 0, cell >= 0
-  require is_nearest_mark(edge, 2 * cell + 1, 2 * steps, diameter)
+  require sensors > 0, directions > 0, directions % sensors == 0, cell >= 0
+  require is_nearest_mark(edge, 2 * cell + 1, 2 * directions, diameter)
   require is_nearest_mark(mounted, sensor, sensors, diameter)
 
-  spec half_cells = 2 * (cell - sensor * (steps / sensors)) + 1
-  claim (2 * grains(edge - mounted, steps) - half_cells * cell_grains(diameter)).abs()
-    <= 2 * grains(1, steps)
+  spec half_cells = 2 * (cell - sensor * (directions / sensors)) + 1
+  claim (2 * grains(edge - mounted, directions) - half_cells * cell_grains(diameter)).abs()
+    <= 2 * grains(1, directions)
 }
