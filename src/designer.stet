@@ -7,6 +7,7 @@ import ./ring { Ring }
 import ./search { Chain }
 import ./stripes
 import ./wide_rings { has_no_wide_ring }
+import ./windows { Plan }
 
 // `wider` is only given if the widest ring was asked for.
 pub data Design { ring: Ring, steps: Size, wider: Wider? = none }
@@ -54,7 +55,7 @@ pub fn design(
 
   // More cells than there are sensors are refused without a search.
   claim if wanted is :at_least(cells) and cells.value() > sensors {
-    (fails NoDesign.too_wide or fails NoDesign.impossible(_)) and not search.find_chain called
+    (fails NoDesign.too_wide or fails NoDesign.impossible(_)) and not search.take_turns called
   }
 
   // It keeps to the budget, and gives up just when the search has spent all of that.
@@ -75,20 +76,21 @@ pub fn design(
 }
 
 spec fn ran_out() -> Bool {
-  any search.find_chain returned attempt { attempt.outcome is :out_of_budget }
+  any search.take_turns returned attempt { attempt.outcome is :out_of_budget }
 }
 
 spec fn found_a_chain() -> Bool {
-  any search.find_chain returned attempt { attempt.outcome is :found(_) }
+  any search.take_turns returned attempt { attempt.outcome is :found(_) }
 }
 
 // Returns the first ring that the search finds, however narrow its stripes are.
 fn first_design(sensors: SensorCount, directions: CellCount, budget: Size) -> Design {
-  match search_on(sensors, directions, 1, 0, budget) {
-    :found(first) => first
+  attempt = search.find_chain(sensors, directions / sensors, budget)
+  match attempt.outcome {
+    :found(chain) => Design { ring: checked_ring(chain, sensors, directions), steps: attempt.steps }
     // Every request that counting allows has a ring, so this would be a bug and not an answer.
-    :ruled_out(_) => panic("the search missed a ring that counting allows")
-    :out_of_budget(steps) => fail NoDesign.gave_up(steps)
+    :no_chain => panic("the search missed a ring that counting allows")
+    :out_of_budget => fail NoDesign.gave_up(attempt.steps)
   }
 }
 
@@ -105,7 +107,7 @@ fn wide_design(
   first = first_design(sensors, directions, budget)
   if stripes.narrowest(first.ring.cells) >= width { return first }
 
-  match search_on(sensors, directions, width, first.steps, budget) {
+  match search_wide(sensors, directions, width, first.steps, budget) {
     :found(wide) => wide
     :ruled_out(_) => fail NoDesign.too_wide
     :out_of_budget(steps) => fail NoDesign.gave_up(steps)
@@ -125,7 +127,7 @@ fn widest_design(sensors: SensorCount, directions: CellCount, budget: Size) -> D
     width = possible_width(cells, sensors, directions)
       else return Design { ..best, wider: :ruled_out }
 
-    match search_on(sensors, directions, width, best.steps, budget) {
+    match search_wide(sensors, directions, width, best.steps, budget) {
       :found(wider) => best = wider
       :ruled_out(steps) => return Design { ..best, steps, wider: :ruled_out }
       :out_of_budget(steps) => return Design { ..best, steps, wider: :may_exist }
@@ -147,19 +149,20 @@ fn possible_width(cells: big.Nat, sensors: SensorCount, directions: CellCount) -
 }
 
 // Each count of steps is for the whole run.
-type Search = found(Design) | ruled_out(steps: Size) | out_of_budget(steps: Size)
+type WideSearch = found(Design) | ruled_out(steps: Size) | out_of_budget(steps: Size)
 
 // Looks for a ring whose stripes are this wide, with what's left of the budget.
-fn search_on(
+fn search_wide(
   sensors: SensorCount,
   directions: CellCount,
   width: Size,
   spent: Size,
   budget: Size,
-) -> Search {
+) -> WideSearch {
   require spent <= budget
 
-  attempt = search.find_chain(sensors, directions / sensors, budget - spent, width)
+  plan = Plan { sensors, length: directions / sensors, width }
+  attempt = search.find_wide_chain(plan, budget - spent)
   steps = spent + attempt.steps
   chain = match attempt.outcome {
     :found(found) => found
@@ -167,13 +170,17 @@ fn search_on(
     :out_of_budget => return :out_of_budget(steps)
   }
 
-  ring = Ring.checked(sensors, paint(chain, sensors, directions))
-    else panic("the search's chain made a ring that breaks the rules")
-  if width > 1 and stripes.narrowest(ring.cells) < width {
+  ring = checked_ring(chain, sensors, directions)
+  if stripes.narrowest(ring.cells) < width {
     panic("the search's chain made a stripe that's too narrow")
   }
 
   :found(Design { ring, steps })
+}
+
+inline fn checked_ring(chain: Chain, sensors: SensorCount, directions: CellCount) -> Ring {
+  Ring.checked(sensors, paint(chain, sensors, directions))
+    else panic("the search's chain made a ring that breaks the rules")
 }
 
 // The numbers of sensors that counting doesn't rule out. They're about stripes if a width was asked

@@ -95,7 +95,8 @@ test "the usual ring is kept if it's wide enough, and otherwise its steps are co
 
     if width < 3 {
       wide = design(sensors, directions, enough_steps, at_least(3))
-      more = search.find_chain(sensors, directions / sensors, enough_steps, 3).steps
+      plan = Plan { sensors, length: directions / sensors, width: 3 }
+      more = search.find_wide_chain(plan, enough_steps).steps
       expect width_in_model(wide) >= 3 and wide.steps == usual.steps + more
     }
   }

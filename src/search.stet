@@ -1,5 +1,9 @@
 // Backtracks to find a chain of readings from distinct necklaces, each one bit from the last, that
 // closes onto a rotation of its start.
+//
+// There are two searches. `find_chain` is quick, and pays no attention to stripes.
+// `find_wide_chain` keeps them wide, and is proved to miss no ring. They only share how the starts
+// take turns.
 part wide_search, wide_search_proofs
 
 import ./counting
@@ -21,15 +25,22 @@ pub type Outcome = found(Chain) | no_chain | out_of_budget
 // `steps` is what was charged to the budget, which may be more than were taken.
 pub data Attempt { outcome: Outcome, steps: Size }
 
-// Every stripe of the chain's ring is to be at least `width` cells wide.
-pub fn find_chain(sensors: SensorCount, length: Size, budget: Size, width: Size = 1) -> Attempt {
-  require length > 0, width > 0
+// The chain's ring may have stripes of any width.
+pub fn find_chain(sensors: SensorCount, length: Size, budget: Size) -> Attempt {
+  take_turns(:quick, sensors, length, budget)
+}
+
+// Which search to run from each start.
+type Method = quick | wide(Plan)
+
+// Shares the budget among the starts, until one of them closes a chain or all are dead ends.
+fn take_turns(method: Method, sensors: SensorCount, length: Size, budget: Size) -> Attempt {
+  require length > 0
+  proved require has_missed_no_ring(method, sensors, Pool.full(sensors), 0)
   claim result.steps <= budget
   claim if result.outcome is :out_of_budget { result.steps == budget }
-
-  // The search for wide stripes misses no ring.
-  claim if width > 1 and result.outcome is :no_chain {
-    has_no_wide_ring(sensors, sensors * length, width)
+  claim if result.outcome is :no_chain and method is :wide(plan) {
+    are_starts_ruled_out(plan, 1 << sensors)
   }
 
   // Every step that's taken is charged, and the search can't run on without taking any.
@@ -41,12 +52,10 @@ pub fn find_chain(sensors: SensorCount, length: Size, budget: Size, width: Size 
   // short turn, and those that haven't been ruled out get twice as long in the next round.
   var unused = Pool.full(sensors), slots = [Reading(0); max_usable]
   var steps = 0, turn = first_turn_per_necklace * length
-  plan = Plan { sensors, length, width }
-  proof full_pool_has_all(plan)
   loop {
     invariant turn > 0 and steps <= budget
     invariant take_step.calls.size <= steps
-    invariant if width > 1 { has_all_candidates(plan, unused) }
+    invariant has_missed_no_ring(method, sensors, unused, 0)
     decreases budget - steps
 
     spec steps_before = steps
@@ -54,18 +63,16 @@ pub fn find_chain(sensors: SensorCount, length: Size, budget: Size, width: Size 
     for pattern in 0..1 << sensors {
       invariant steps_before <= steps <= budget and (is_settled or steps_before < steps)
       invariant take_step.calls.size <= steps
-      invariant if width > 1 { has_all_candidates(plan, unused) }
-      invariant if width > 1 and is_settled { are_starts_ruled_out(plan, pattern) }
+      invariant has_missed_no_ring(method, sensors, unused, if is_settled { pattern } else { 0 })
 
       start = Reading(pattern)
       if necklaces.rotations(start, sensors) != 0 { continue }
       if not unused.has(necklaces.containing(start, sensors)) { continue }
 
       allowed = min(turn, budget - steps)
-      (progress, steps_left) = if width == 1 {
-        run_from(Goal(start, sensors, length), unused, allowed, edit slots)
-      } else {
-        run_wide_from(plan, start, unused, allowed, edit slots)
+      (progress, steps_left) = match method {
+        :quick => run_from(Goal(start, sensors, length), unused, allowed, edit slots)
+        :wide(plan) => run_wide_from(plan, start, unused, allowed, edit slots)
       }
 
       steps += allowed - steps_left
@@ -73,24 +80,11 @@ pub fn find_chain(sensors: SensorCount, length: Size, budget: Size, width: Size 
         :closed(twist) => return Attempt { outcome: :found(Chain { slots, length, twist }), steps }
         :out_of_steps if steps == budget => return Attempt { outcome: :out_of_budget, steps }
         :out_of_steps => is_settled = false
-        :dead_end => {
-          prove if width > 1 { is_necklace_ruled_out(plan, start) } by {
-            dead_start_is_ruled_out(plan, start, unused)
-          }
-
-          _ = unused.remove(start, sensors)
-        }
+        :dead_end => _ = unused.remove(start, sensors)
       }
     }
 
-    if is_settled {
-      prove if width > 1 { has_no_wide_ring(sensors, sensors * length, width) } by {
-        no_start_means_no_ring(plan)
-      }
-
-      return Attempt { outcome: :no_chain, steps }
-    }
-
+    if is_settled { return Attempt { outcome: :no_chain, steps } }
     turn *= 2
   }
 }

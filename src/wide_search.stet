@@ -1,9 +1,27 @@
-// The search from one start, for a chain whose ring has wide stripes.
+// The search for a chain whose ring has wide stripes.
 //
 // Whether stripes are wide depends on where each sensor is mounted, so the chain's bits are the
 // sensors themselves, and its twist is 1. Every ring has such a chain, so that loses none.
 part of search
 
+pub fn find_wide_chain(plan: Plan, budget: Size) -> Attempt {
+  // It misses no ring.
+  claim if result.outcome is :no_chain {
+    has_no_wide_ring(plan.sensors, plan.sensors * plan.length, plan.width)
+  }
+
+  proof full_pool_has_all(plan)
+  attempt = take_turns(:wide(plan), plan.sensors, plan.length, budget)
+  prove if attempt.outcome is :no_chain {
+    has_no_wide_ring(plan.sensors, plan.sensors * plan.length, plan.width)
+  } by {
+    no_start_means_no_ring(plan)
+  }
+
+  attempt
+}
+
+// Tries the chains from one start, and returns how far it got and how many steps it has left.
 fn run_wide_from(
   plan: Plan,
   start: Reading,
@@ -16,6 +34,12 @@ fn run_wide_from(
   claim result.1 <= allowed
   claim if result.0 is :out_of_steps { result.1 == 0 }
   claim if result.0 is :dead_end { is_dead_start(plan, start, unused) }
+  claim if result.0 is :dead_end and has_all_candidates(plan, unused) {
+    is_necklace_ruled_out(plan, start)
+  } by {
+    dead_start_is_ruled_out(plan, start, unused)
+  }
+
   claim terminates
 
   end = rotate(start, plan.sensors)

@@ -26,8 +26,9 @@ test "rules out just the widths that the model does" {
   set_time_limit(120s)
   (sensors, length, most) = each(widest)
   expect not model.has_wide_ring(sensors, sensors * length, most + 1)
+  expect find_chain(SensorCount(sensors), length, 100_000).outcome is :found(_)
   for width in 1..=sensors + 1 {
-    outcome = find_chain(SensorCount(sensors), length, 100_000, width).outcome
+    outcome = find_wide_chain(Plan { sensors, length, width }, 100_000).outcome
     expect if width <= most { outcome is :found(_) } else { outcome is :no_chain }
   }
 }
@@ -39,11 +40,11 @@ test "the model finds rings too" {
 
 test "a budget of just the steps that a wide search needs is enough, and no smaller one is" {
   (sensors, length, width) = each((6, 8, 4), (6, 8, 5), (9, 40, 7), (12, 30, 9))
-  full = find_chain(sensors, length, 100_000, width)
+  plan = Plan { sensors, length, width }
+  full = find_wide_chain(plan, 100_000)
   expect full.outcome is not :out_of_budget
-  expect find_chain(sensors, length, full.steps, width) == full
+  expect find_wide_chain(plan, full.steps) == full
   for budget in 0..full.steps {
-    expect find_chain(sensors, length, budget, width)
-      == Attempt { outcome: :out_of_budget, steps: budget }
+    expect find_wide_chain(plan, budget) == Attempt { outcome: :out_of_budget, steps: budget }
   }
 }

@@ -133,6 +133,13 @@ spec fn are_starts_ruled_out(plan: Plan, end: Int) -> Bool {
   }
 }
 
+// What the wide search keeps true as the starts take turns: every ring could still be found, and
+// none from a start below `settled`. That isn't proved of the quick search.
+spec fn has_missed_no_ring(method: Method, sensors: Int, free: Pool, settled: Int) -> Bool {
+  :wide(plan) = method else return true
+  plan.sensors == sensors and has_all_candidates(plan, free) and are_starts_ruled_out(plan, settled)
+}
+
 // Every ring gives the smallest reading of some necklace.
 proof fn no_start_means_no_ring(plan: Plan) {
   require are_starts_ruled_out(plan, 1 << plan.sensors)
