@@ -139,7 +139,7 @@ fn widest_design(sensors: SensorCount, directions: CellCount, budget: Size) -> D
 // stripes average as many cells as it has sensors, so they can't all be wider than that.
 fn possible_width(cells: big.Nat, sensors: SensorCount, directions: CellCount) -> Size? {
   require directions > 0, directions % sensors == 0
-  claim if result is some(width) { width == cells.value() }
+  claim if result is some(width) { width == cells.value() and width <= sensors }
   claim if result is none { has_no_wide_ring(sensors, directions, cells.value()) }
 
   if cells.to_u64() is some(width) and width <= sensors { return Size(width) }
@@ -178,7 +178,7 @@ fn search_wide(
   :found(Design { ring, steps })
 }
 
-inline fn checked_ring(chain: Chain, sensors: SensorCount, directions: CellCount) -> Ring {
+fn checked_ring(chain: Chain, sensors: SensorCount, directions: CellCount) -> Ring {
   Ring.checked(sensors, paint(chain, sensors, directions))
     else panic("the search's chain made a ring that breaks the rules")
 }
@@ -197,8 +197,18 @@ pub fn advise(directions: Int, wanted: Width) -> Advice {
 
   all = List.filled_by(max_sensors, at => SensorCount(at + 1))
   counts = all.filter(sensors => counting.obstacle(sensors, directions) is none)
+  prove every sensors in 1..=max_sensors {
+    counts.has(sensors) or counting.has_no_ring(sensors, directions)
+  } by {
+    prove all[sensors - 1] == sensors
+  }
+
   if wanted is :at_least(cells) and not counts.is_empty() {
     wide = counts.filter(sensors => possible_width(cells, sensors, directions) is not none)
+    prove every sensors in counts {
+      wide.has(sensors) or has_no_wide_ring(sensors, directions, cells.value())
+    }
+
     return Advice { sensor_counts: wide, is_about_stripes: true }
   }
 

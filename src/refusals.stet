@@ -18,6 +18,8 @@ const exit_output_lost: u8 = 4
 const exit_reader_gone: u8 = 141  // A shell gives this for any tool that a closed pipe ends.
 
 pub fn report_no_design(options: Options, reason: NoDesign) -> u8 {
+  claim result == if reason is :gave_up(_) { exit_gave_up } else { exit_impossible }
+
   match reason {
     :impossible(obstacle) => {
       why = explain(options.sensors, obstacle)
@@ -42,6 +44,8 @@ pub fn report_no_design(options: Options, reason: NoDesign) -> u8 {
 }
 
 pub fn report_no_layout(reason: NoLayout) -> u8 {
+  claim result == exit_cannot_tape
+
   match reason {
     :too_small(directions) => {
       why = "marked in whole millimeters, it would misread some directions"
