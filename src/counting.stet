@@ -3,7 +3,7 @@ part counting_proofs
 
 import ./necklaces
 import ./readings { Reading, SensorCount, parity, repeats, rotate, rotate_by }
-import ./ring { Ring, is_set }
+import ./ring { Ring }
 
 pub type Obstacle = too_many(most: Size) | not_a_multiple(of: Size)
 
@@ -66,7 +66,7 @@ spec fn are_readings_of(sensors: SensorCount, paint: [Bool], readings: [Reading]
     and readings.size == paint.size
     and every direction in 0..paint.size {
       every sensor in 0..16 {
-        is_set(readings[direction], sensor)
+        has_bit(readings[direction], sensor)
           == (sensor < sensors and is_over_paint(sensors, paint, direction, sensor))
       }
     }

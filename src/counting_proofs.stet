@@ -83,7 +83,7 @@ proof fn turning_rotates(
   spec before = readings[direction]
   spec after = readings[later(direction, gap, paint.size)]
   prove every sensor in 0..sensors {
-    is_set(after, sensor) == is_set(before, if sensor == 0 { sensors - 1 } else { sensor - 1 })
+    has_bit(after, sensor) == has_bit(before, if sensor == 0 { sensors - 1 } else { sensor - 1 })
   }
 
   ring.is_rotation(before, after, sensors)

@@ -6,7 +6,6 @@ import ./counting { is_single_track, is_working_ring, later }
 import ./necklaces { unusable }
 import ./pool { Pool }
 import ./readings { Reading, SensorCount, flip, rotate }
-import ./ring { is_set }
 import ./stripes { are_at_least, is_edge }
 import ./windows { Plan }
 

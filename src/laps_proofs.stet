@@ -91,15 +91,15 @@ proof fn step_crosses_edge(
   prove paint.size / plan.sensors == plan.length
   prove move < plan.sensors
   prove 0 <= move * plan.length < paint.size
-  prove is_set(readings[direction], move) == paint[cell_under(plan, move, direction)]
-  prove is_set(readings[next], move) == paint[cell_under(plan, move, next)]
+  prove has_bit(readings[direction], move) == paint[cell_under(plan, move, direction)]
+  prove has_bit(readings[next], move) == paint[cell_under(plan, move, next)]
 }
 
 proof fn one_bit_differs(a: Reading, b: Reading) {
   require (a ^ b).count_ones() == 1
 
   spec bit = (a ^ b).trailing_zeros()
-  claim 0 <= bit < 12 and b == flip(a, bit) and is_set(a, bit) != is_set(b, bit) by bits
+  claim 0 <= bit < 12 and b == flip(a, bit) and has_bit(a, bit) != has_bit(b, bit) by bits
 }
 
 proof fn edges_are_spaced(

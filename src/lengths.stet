@@ -54,7 +54,7 @@ pub fn of_cells(count: CellCount, directions: CellCount, diameter: Length) -> Hu
 pub fn of_circle(diameter: Length) -> Hundredths { of_cells(1, 1, diameter) }
 
 // There's at least this much between the two marks, both ways around the circle.
-pub spec fn are_apart(a: Int, b: Int, diameter: Length, hundredths: Int) -> Bool {
+pub spec fn are_marks_apart(a: Int, b: Int, diameter: Length, hundredths: Int) -> Bool {
   between = 100 * (a - b).abs()
   between >= hundredths and pi_units * diameter.hundredths >= units_in_one * (between + hundredths)
 }

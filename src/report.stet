@@ -9,7 +9,7 @@ import ./designer { Design }
 import ./lengths { Length, Mark }
 import ./page { Chars, Page }
 import ./readings { Reading, SensorCount, max_sensors }
-import ./ring { Ring, is_partly_bare, is_set, read }
+import ./ring { Ring, is_partly_bare, read }
 import ./spelling {
   angle_text, decimals, degrees, four_digits, four_wide, mark_text, millimeters, six_cells,
   six_digits, spaces,
@@ -49,7 +49,7 @@ pub fn write<E>(design: Design, measure: Measure, send: fn([u8]) fails E) {
     measure is :taped(_) or every add_sensor(_, sensor, place) returned _ {
       place is :angle(angle) and every wind in -angles.full_turn..angles.full_turn {
         if is_in_direction(wind, direction, design.ring.cells.size, 2) {
-          is_in_listed_arc((angle - wind).floor_mod(angles.full_turn)) == is_set(reading, sensor)
+          is_in_listed_arc((angle - wind).floor_mod(angles.full_turn)) == has_bit(reading, sensor)
         }
       }
     }

@@ -52,7 +52,7 @@ proof fn sensors_are_over_cells(ring: Ring) {
             has_color(
               ring.cells,
               (angle - wind).floor_mod(angles.full_turn),
-              is_set(read(ring.sensors, ring.cells, direction), sensor),
+              has_bit(read(ring.sensors, ring.cells, direction), sensor),
             )
           }
         }
@@ -68,7 +68,7 @@ proof fn sensor_is_over_color(ring: Ring, sensor: Int, angle: Int, direction: In
   require angles.is_nearest(angle, sensor, ring.sensors)
   require is_in_direction(wind, direction, ring.cells.size, 2)
 
-  spec color = is_set(read(ring.sensors, ring.cells, direction), sensor)
+  spec color = has_bit(read(ring.sensors, ring.cells, direction), sensor)
   claim has_color(ring.cells, (angle - wind).floor_mod(angles.full_turn), color)
 
   spec directions = ring.cells.size

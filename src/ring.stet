@@ -142,7 +142,7 @@ pub proof fn is_partly_bare(ring: Ring) {
 
 proof fn some_sensor_differs(a: u16, b: u16) {
   require (a ^ b).count_ones() == 1
-  claim any sensor in 0..16 { is_set(a, sensor) != is_set(b, sensor) } by bits
+  claim any sensor in 0..16 { has_bit(a, sensor) != has_bit(b, sensor) } by bits
 }
 
 proof fn mix_is_either(before: u16, after: u16, early: u16) {
@@ -156,7 +156,7 @@ proof fn mix_is_either(before: u16, after: u16, early: u16) {
 pub fn read(sensors: SensorCount, cells: Cells, direction: Size) -> Reading {
   require direction < cells.size
   claim every sensor in 0..16 {
-    is_set(result, sensor) == (sensor < sensors and sees_paint(sensors, cells, direction, sensor))
+    has_bit(result, sensor) == (sensor < sensors and sees_paint(sensors, cells, direction, sensor))
   }
 
   gap = cells.size / sensors
@@ -174,10 +174,6 @@ pub spec fn sees_paint(sensors: Int, cells: Cells, direction: Int, sensor: Int) 
   sensors > 0
     and cells.size > 0
     and cells.is_painted((sensor * (cells.size / sensors) - direction).floor_mod(cells.size))
-}
-
-pub spec fn is_set(reading: u16, sensor: Int) -> Bool {
-  0 <= sensor < 16 and (reading >> sensor) & 1 == 1
 }
 
 spec fn changes_one_sensor(sensors: SensorCount, cells: Cells) -> Bool {

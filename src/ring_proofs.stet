@@ -30,7 +30,7 @@ proof fn one_gap_rotates(sensors: SensorCount, cells: Cells, gap: Gap, direction
   claim before < 1 << sensors, after == rotate(before, sensors)
 
   prove every sensor in 0..sensors {
-    is_set(after, sensor) == is_set(before, if sensor == 0 { sensors - 1 } else { sensor - 1 })
+    has_bit(after, sensor) == has_bit(before, if sensor == 0 { sensors - 1 } else { sensor - 1 })
   } by {
     sees_what_the_last_saw(sensors, cells, gap, direction, sensor)
   }
@@ -57,9 +57,9 @@ proof fn sees_what_the_last_saw(
 pub proof fn is_rotation(before: Reading, after: Reading, sensors: SensorCount) {
   require every sensor in 0..16 {
     if sensor < sensors {
-      is_set(after, sensor) == is_set(before, if sensor == 0 { sensors - 1 } else { sensor - 1 })
+      has_bit(after, sensor) == has_bit(before, if sensor == 0 { sensors - 1 } else { sensor - 1 })
     } else {
-      not is_set(before, sensor) and not is_set(after, sensor)
+      not has_bit(before, sensor) and not has_bit(after, sensor)
     }
   }
 

@@ -63,7 +63,9 @@ pub spec fn Layout.stripes_reach(self, hundredths: Int, diameter: Length) -> Boo
 
 spec fn are_all_apart(edges: [Mark], diameter: Length, hundredths: Int) -> Bool {
   every b in 0..edges.size {
-    every a in 0..b { lengths.are_apart(edges[a], edges[b], diameter, hundredths) }
+    every a in 0..b {
+      lengths.are_marks_apart(edges[a], edges[b], diameter, hundredths)
+    }
   }
 }
 

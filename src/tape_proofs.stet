@@ -168,14 +168,14 @@ proof fn cells_on_the_way(
     or (past > 0
       and is_seen == (1 <= (into - 1).floor_mod(directions) <= length.floor_mod(directions)))
 
-  around(into - 1, cell_length - from_extra - past, cell_length, directions)
-  around(into - 2, 2 * cell_length - from_extra - past, cell_length, directions)
-  around(length, to_extra - from_extra, cell_length, directions)
-  around(length - 1, cell_length + to_extra - from_extra, cell_length, directions)
+  whole_circles_drop_out(into - 1, cell_length - from_extra - past, cell_length, directions)
+  whole_circles_drop_out(into - 2, 2 * cell_length - from_extra - past, cell_length, directions)
+  whole_circles_drop_out(length, to_extra - from_extra, cell_length, directions)
+  whole_circles_drop_out(length - 1, cell_length + to_extra - from_extra, cell_length, directions)
 }
 
 // Whole circles drop out of a distance, and leave the part of a cell as it was.
-proof fn around(count: Int, rest: Int, cell_length: Int, directions: Int) {
+proof fn whole_circles_drop_out(count: Int, rest: Int, cell_length: Int, directions: Int) {
   require directions > 0
   claim if 0 <= rest < cell_length {
     (count * cell_length + rest).floor_mod(directions * cell_length)

@@ -23,7 +23,7 @@ pub spec fn has_no_wide_ring(sensors: SensorCount, directions: Int, width: Int) 
 
 // That would be true of everything if it asked too much of a ring. It doesn't, since it's false of
 // every ring that's printed, at the width of its narrowest stripe.
-pub proof fn checked_ring_counts(checked: Ring) {
+pub proof fn checked_ring_counts_as_wide(checked: Ring) {
   claim not has_no_wide_ring(checked.sensors, checked.cells.size, stripes.narrowest(checked.cells))
 
   counting.checked_ring_works(checked, checked.cells.colors(), counting.readings_of(checked))
