@@ -4,6 +4,7 @@ part counting_proofs
 import ./necklaces
 import ./readings { Reading, SensorCount, parity, repeats, rotate, rotate_by }
 import ./ring { Ring }
+import ./turning { every_gap_rotates, gap_rotates, later }
 
 pub type Obstacle = too_many(most: Size) | not_a_multiple(of: Size)
 
@@ -41,7 +42,8 @@ pub fn obstacle(sensors: SensorCount, directions: Int) -> Obstacle? {
 pub proof fn checked_ring_counts(checked: Ring) {
   claim not has_no_ring(checked.sensors, checked.cells.size)
 
-  checked_ring_works(checked, checked.cells.colors(), readings_of(checked))
+  spec readings = ring.readings_of(checked.sensors, checked.cells)
+  checked_ring_works(checked, checked.cells.colors(), readings)
 }
 
 // No way of painting this many cells works.
@@ -72,6 +74,8 @@ spec fn are_readings_of(sensors: SensorCount, paint: [Bool], readings: [Reading]
     }
 }
 
+// This is `ring.sees_paint` for a painting of any size. Cells can't hold them all, and "no such
+// ring" has to cover them all.
 spec fn is_over_paint(sensors: SensorCount, paint: [Bool], direction: Int, sensor: Int) -> Bool {
   paint.size > 0 and paint[(sensor * (paint.size / sensors) - direction).floor_mod(paint.size)]
 }

@@ -40,24 +40,9 @@ proof fn keeps_limits(sensors: SensorCount, paint: [Bool], readings: [Reading]) 
   necklaces.one_parity_is_scarce(sensors)
 }
 
-// Returns the direction that's this many cells on, which is at most a full circle.
-pub spec fn later(direction: Int, distance: Int, circle: Int) -> Int {
-  if direction + distance >= circle { direction + distance - circle } else { direction + distance }
-}
-
-spec fn gap_rotates(sensors: SensorCount, gap: Int, readings: [Reading], direction: Int) -> Bool {
-  0 <= direction < readings.size
-    and 0 < gap <= readings.size
-    and readings[direction] < 1 << sensors
-    and readings[later(direction, gap, readings.size)] == rotate(readings[direction], sensors)
-}
-
 // This is all that the counting needs to know of a ring.
 pub spec fn is_single_track(sensors: SensorCount, gap: Int, readings: [Reading]) -> Bool {
-  gap > 0
-    and readings.size == sensors * gap
-    and is_gray_code(readings)
-    and every direction in 0..readings.size { gap_rotates(sensors, gap, readings, direction) }
+  every_gap_rotates(sensors, gap, readings) and is_gray_code(readings)
 }
 
 pub proof fn has_single_track(sensors: SensorCount, gap: Int, paint: [Bool], readings: [Reading]) {
@@ -69,6 +54,7 @@ pub proof fn has_single_track(sensors: SensorCount, gap: Int, paint: [Bool], rea
   }
 }
 
+// This is for a painting of any size. ring_proofs.stet shows the same of what the code reads.
 proof fn turning_rotates(
   sensors: SensorCount,
   paint: [Bool],
@@ -86,7 +72,7 @@ proof fn turning_rotates(
     has_bit(after, sensor) == has_bit(before, if sensor == 0 { sensors - 1 } else { sensor - 1 })
   }
 
-  ring.is_rotation(before, after, sensors)
+  turning.is_rotation(before, after, sensors)
 }
 
 proof fn step_changes_parity(a: Reading, b: Reading) {
@@ -120,31 +106,6 @@ pub proof fn gap_is_even(sensors: SensorCount, gap: Int, readings: [Reading]) {
   prove gap % 2 == 0
 }
 
-proof fn rotating_once_more(reading: Reading, times: Size, sensors: SensorCount) {
-  require reading < 1 << sensors, times < sensors
-  claim rotate_by(reading, times, sensors) < 1 << sensors
-    and rotate(rotate_by(reading, times, sensors), sensors)
-      == rotate_by(reading, times + 1, sensors) by bits
-}
-
-proof fn gaps_rotate(
-  sensors: SensorCount,
-  gap: Int,
-  readings: [Reading],
-  direction: Int,
-  gaps: Size,
-) {
-  require is_single_track(sensors, gap, readings), 0 <= direction < readings.size, gaps < sensors
-  claim 0 <= gaps * gap < readings.size, readings[direction] < 1 << sensors
-  claim readings[later(direction, gaps * gap, readings.size)]
-    == rotate_by(readings[direction], gaps, sensors)
-
-  if gaps > 0 {
-    gaps_rotate(sensors, gap, readings, direction, gaps - 1)
-    rotating_once_more(readings[direction], gaps - 1, sensors)
-  }
-}
-
 pub proof fn never_repeats(sensors: SensorCount, gap: Int, readings: [Reading], direction: Int) {
   require is_single_track(sensors, gap, readings), 0 <= direction < readings.size
   claim readings[direction] < 1 << sensors, not repeats(readings[direction], sensors)
@@ -152,7 +113,7 @@ pub proof fn never_repeats(sensors: SensorCount, gap: Int, readings: [Reading], 
   prove every gaps in 1..sensors {
     rotate_by(readings[direction], gaps, sensors) != readings[direction]
   } by {
-    gaps_rotate(sensors, gap, readings, direction, gaps)
+    turning.gaps_rotate(sensors, gap, readings, direction, gaps)
   }
 }
 
@@ -171,18 +132,9 @@ proof fn half_have_parity(sensors: SensorCount, gap: Int, readings: [Reading], w
   pigeonhole(half, reading => reading, candidates)
 }
 
-pub spec fn readings_of(checked: Ring) -> List<Reading> {
-  range_list(0, checked.cells.size).map(direction => {
-    if 0 <= direction < checked.cells.size {
-      ring.read(checked.sensors, checked.cells, direction)
-    } else {
-      Reading(0)
-    }
-  })
-}
-
 pub proof fn checked_ring_works(checked: Ring, paint: [Bool], readings: [Reading]) {
-  require paint == checked.cells.colors(), readings == readings_of(checked)
+  require paint == checked.cells.colors(),
+    readings == ring.readings_of(checked.sensors, checked.cells)
   claim paint.size == checked.cells.size, is_working_ring(checked.sensors, paint, readings)
 
   prove every direction in 0..readings.size {

@@ -2,11 +2,12 @@
 // proved to miss none. None of this is in the built program.
 part laps_proofs
 
-import ./counting { is_single_track, is_working_ring, later }
+import ./counting { is_single_track, is_working_ring }
 import ./necklaces { unusable }
 import ./pool { Pool }
 import ./readings { Reading, SensorCount, flip, rotate }
 import ./stripes { are_at_least, is_edge }
+import ./turning { gaps_count_up, later }
 import ./windows { Plan }
 
 // Each move is the sensor that changes between one reading and the next.

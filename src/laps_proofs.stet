@@ -123,37 +123,22 @@ proof fn edges_are_spaced(
   claim are_spaced(plan, a, sensor_a, b, sensor_b)
 }
 
-// Turning by some gaps keeps the reading in its necklace, and rotates it that many times.
-pub proof fn gaps_count_up(
+// A ring that works gives only readings of usable necklaces.
+pub proof fn necklace_is_usable(
   sensors: SensorCount,
   gap: Int,
   readings: [Reading],
   direction: Int,
-  gaps: Size,
 ) {
-  require is_single_track(sensors, gap, readings), 0 <= direction < readings.size, gaps < sensors
+  require is_single_track(sensors, gap, readings), 0 <= direction < readings.size
 
-  spec turned = later(direction, gaps * gap, readings.size)
-  spec before = readings[direction]
-  claim 0 <= gaps * gap <= readings.size - gap,
-    before < 1 << sensors,
-    readings[turned] < 1 << sensors
-  claim necklaces.containing(before, sensors) != unusable,
-    necklaces.rotations(before, sensors) < sensors
-  claim necklaces.containing(readings[turned], sensors) == necklaces.containing(before, sensors)
-  claim necklaces.rotations(readings[turned], sensors)
-    == later(necklaces.rotations(before, sensors), gaps, sensors)
+  spec reading = readings[direction]
+  claim reading < 1 << sensors, necklaces.containing(reading, sensors) != unusable
+  claim necklaces.rotations(reading, sensors) < sensors
 
   counting.never_repeats(sensors, gap, readings, direction)
-  prove Pool.full(sensors).has_unless_repeating(before, sensors)
-  necklaces.rotating_counts_up(before, sensors)
-  if gaps > 0 {
-    gaps_count_up(sensors, gap, readings, direction, gaps - 1)
-    necklaces.rotating_counts_up(
-      readings[later(direction, (gaps - 1) * gap, readings.size)],
-      sensors,
-    )
-  }
+  prove Pool.full(sensors).has_unless_repeating(reading, sensors)
+  necklaces.rotating_counts_up(reading, sensors)
 }
 
 // A ring gives the whole of each necklace, in directions that are a number of gaps apart.
@@ -172,7 +157,7 @@ pub proof fn gives_whole_necklace(
     readings.get(later(direction, gaps * gap, readings.size)) == other
   }
 
-  gaps_count_up(sensors, gap, readings, direction, 0)
+  necklace_is_usable(sensors, gap, readings, direction)
   necklaces.rotating_counts_up(other, sensors)
   spec ahead =
     Int(necklaces.rotations(other, sensors)) - necklaces.rotations(readings[direction], sensors)

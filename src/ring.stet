@@ -7,6 +7,7 @@ part ring_proofs
 import ./cells { CellCount, Cells }
 import ./necklaces { necklace_count, unusable }
 import ./readings { Reading, SensorCount, reading_count, rotate }
+import ./turning { every_gap_rotates, gap_rotates, gaps_count_up, later }
 
 // Turning the ring by the gap between two sensors rotates its reading. So for each necklace that
 // the ring gives, `table` needs only the direction of its smallest reading.

@@ -1,10 +1,11 @@
 // Why it's enough to check one gap of a ring, and to keep one direction for each necklace.
 part of ring
 
-// Returns the direction that's this many gaps further on.
-spec fn turned(direction: Int, gaps: Int, gap: Int, circle: Int) -> Int {
-  place = direction + gaps * gap
-  if place >= circle { place - circle } else { place }
+// Lists what the sensors see in each direction.
+pub spec fn readings_of(sensors: SensorCount, cells: Cells) -> List<Reading> {
+  range_list(0, cells.size).map(direction => {
+    if 0 <= direction < cells.size { read(sensors, cells, direction) } else { Reading(0) }
+  })
 }
 
 // Each entry is the direction in which the ring gives its necklace's smallest reading.
@@ -24,9 +25,9 @@ spec fn is_right_entry(sensors: SensorCount, cells: Cells, necklace: Int, entry:
 proof fn one_gap_rotates(sensors: SensorCount, cells: Cells, gap: Gap, direction: Size) {
   require cells.size == sensors * gap, direction < cells.size
 
-  spec later = turned(direction, 1, gap, cells.size)
+  spec turned = later(direction, gap, cells.size)
   spec before = read(sensors, cells, direction)
-  spec after = read(sensors, cells, later)
+  spec after = read(sensors, cells, turned)
   claim before < 1 << sensors, after == rotate(before, sensors)
 
   prove every sensor in 0..sensors {
@@ -35,7 +36,7 @@ proof fn one_gap_rotates(sensors: SensorCount, cells: Cells, gap: Gap, direction
     sees_what_the_last_saw(sensors, cells, gap, direction, sensor)
   }
 
-  is_rotation(before, after, sensors)
+  turning.is_rotation(before, after, sensors)
 }
 
 proof fn sees_what_the_last_saw(
@@ -48,22 +49,10 @@ proof fn sees_what_the_last_saw(
   require cells.size == sensors * gap, direction < cells.size, sensor < sensors
 
   spec last = if sensor == 0 { sensors - 1 } else { sensor - 1 }
-  spec later = turned(direction, 1, gap, cells.size)
-  claim sees_paint(sensors, cells, later, sensor) == sees_paint(sensors, cells, direction, last)
+  spec turned = later(direction, gap, cells.size)
+  claim sees_paint(sensors, cells, turned, sensor) == sees_paint(sensors, cells, direction, last)
 
   prove cells.size / sensors == gap
-}
-
-pub proof fn is_rotation(before: Reading, after: Reading, sensors: SensorCount) {
-  require every sensor in 0..16 {
-    if sensor < sensors {
-      has_bit(after, sensor) == has_bit(before, if sensor == 0 { sensors - 1 } else { sensor - 1 })
-    } else {
-      not has_bit(before, sensor) and not has_bit(after, sensor)
-    }
-  }
-
-  claim before < 1 << sensors and after == rotate(before, sensors) by bits
 }
 
 proof fn rotating_keeps_distance(a: Reading, b: Reading, sensors: SensorCount) {
@@ -89,25 +78,14 @@ proof fn every_step_changes_one(sensors: SensorCount, cells: Cells, gap: Gap, di
   }
 }
 
-// Turning by some gaps keeps the reading in its necklace, and rotates it that many times.
-proof fn gaps_rotate(sensors: SensorCount, cells: Cells, gap: Gap, direction: Size, gaps: Size) {
-  require cells.size == sensors * gap, direction < cells.size, gaps <= sensors
-  require necklaces.containing(read(sensors, cells, direction), sensors) != unusable
+proof fn readings_rotate(sensors: SensorCount, cells: Cells, gap: Gap) {
+  require cells.size == sensors * gap, cells.size > 0
 
-  spec later = turned(direction, gaps, gap, cells.size)
-  spec before = read(sensors, cells, direction)
-  spec after = read(sensors, cells, later)
-  claim 0 <= later < cells.size, necklaces.rotations(before, sensors) < sensors
-  claim necklaces.containing(after, sensors) == necklaces.containing(before, sensors)
-  claim necklaces.rotations(after, sensors)
-    == turned(necklaces.rotations(before, sensors), gaps, 1, sensors)
+  spec readings = readings_of(sensors, cells)
+  claim every_gap_rotates(sensors, gap, readings)
 
-  one_gap_rotates(sensors, cells, gap, direction)
-  if gaps > 0 {
-    spec earlier = turned(direction, gaps - 1, gap, cells.size)
-    gaps_rotate(sensors, cells, gap, direction, gaps - 1)
-    one_gap_rotates(sensors, cells, gap, earlier)
-    necklaces.rotating_counts_up(read(sensors, cells, earlier), sensors)
+  prove every direction in 0..cells.size { gap_rotates(sensors, gap, readings, direction) } by {
+    one_gap_rotates(sensors, cells, gap, direction)
   }
 }
 
@@ -122,7 +100,8 @@ proof fn entry_is_right(sensors: SensorCount, cells: Cells, gap: Gap, direction:
   claim is_right_entry(sensors, cells, necklaces.containing(reading, sensors), entry)
 
   one_gap_rotates(sensors, cells, gap, direction)
-  gaps_rotate(sensors, cells, gap, direction, sensors - count)
+  readings_rotate(sensors, cells, gap)
+  gaps_count_up(sensors, gap, readings_of(sensors, cells), direction, sensors - count)
 }
 
 proof fn every_direction_decodes(
@@ -164,9 +143,10 @@ proof fn only_true_readings_decode(
   if reading < 1 << sensors and table[necklaces.containing(reading, sensors)] != absent {
     spec entry = table[necklaces.containing(reading, sensors)]
     spec count = necklaces.rotations(reading, sensors)
-    spec direction = turned(entry, count, gap, cells.size)
+    spec direction = later(entry, count * gap, cells.size)
     necklaces.rotating_counts_up(reading, sensors)
-    gaps_rotate(sensors, cells, gap, entry, count)
+    readings_rotate(sensors, cells, gap)
+    gaps_count_up(sensors, gap, readings_of(sensors, cells), entry, count)
     one_gap_rotates(sensors, cells, gap, direction)
     necklaces.places_differ(reading, read(sensors, cells, direction), sensors)
   }

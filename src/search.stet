@@ -11,6 +11,7 @@ import ./laps { Lap, is_lap, is_wide_ring }
 import ./necklaces { max_usable }
 import ./pool { Moves, Pool }
 import ./readings { Reading, SensorCount, flip, max_sensors, repeats, rotate }
+import ./turning
 import ./wide_rings { has_no_wide_ring }
 import ./windows { Plan, Windows }
 

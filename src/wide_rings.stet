@@ -26,7 +26,8 @@ pub spec fn has_no_wide_ring(sensors: SensorCount, directions: Int, width: Int) 
 pub proof fn checked_ring_counts_as_wide(checked: Ring) {
   claim not has_no_wide_ring(checked.sensors, checked.cells.size, stripes.narrowest(checked.cells))
 
-  counting.checked_ring_works(checked, checked.cells.colors(), counting.readings_of(checked))
+  spec readings = ring.readings_of(checked.sensors, checked.cells)
+  counting.checked_ring_works(checked, checked.cells.colors(), readings)
 }
 
 // A ring has a stripe for each move of a lap, so on average they're as wide as it has sensors.

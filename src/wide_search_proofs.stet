@@ -151,9 +151,9 @@ proof fn no_start_means_no_ring(plan: Plan) {
     }
   } by {
     counting.has_single_track(plan.sensors, plan.length, paint, readings)
-    laps.gaps_count_up(plan.sensors, plan.length, readings, 0, 0)
+    laps.necklace_is_usable(plan.sensors, plan.length, readings, 0)
     spec count = necklaces.rotations(readings[0], plan.sensors)
     spec gaps = if count == 0 { 0 } else { plan.sensors - count }
-    laps.gaps_count_up(plan.sensors, plan.length, readings, 0, gaps)
+    turning.gaps_count_up(plan.sensors, plan.length, readings, 0, gaps)
   }
 }
