@@ -69,7 +69,7 @@ fn Pipe.every_reading(self) -> List<Text> {
   })
 }
 
-// Measures each arc, and the gap from it to the next.
+// Measures each arc, and the bare stripe from it to the next.
 fn Pipe.shortest_stripe(self) -> F64 {
   var shortest = @circle
   for at, (from, to) in @arcs {
