@@ -68,6 +68,8 @@ proof fn turning_rotates(
 
   spec before = readings[direction]
   spec after = readings[later(direction, gap, paint.size)]
+
+  // Each sensor now sees what the one before it saw.
   prove every sensor in 0..sensors {
     has_bit(after, sensor) == has_bit(before, if sensor == 0 { sensors - 1 } else { sensor - 1 })
   }

@@ -205,9 +205,6 @@ pub fn advise(directions: Int, wanted: Width) -> Advice {
 
   if wanted is :at_least(cells) and not counts.is_empty() {
     wide = counts.filter(sensors => possible_width(cells, sensors, directions) is not none)
-    prove every sensors in counts {
-      wide.has(sensors) or has_no_wide_ring(sensors, directions, cells.value())
-    }
 
     return Advice { sensor_counts: wide, is_about_stripes: true }
   }

@@ -147,7 +147,6 @@ proof fn only_true_readings_decode(
     necklaces.rotating_counts_up(reading, sensors)
     readings_rotate(sensors, cells, gap)
     gaps_count_up(sensors, gap, readings_of(sensors, cells), entry, count)
-    one_gap_rotates(sensors, cells, gap, direction)
     necklaces.places_differ(reading, read(sensors, cells, direction), sensors)
   }
 }

@@ -22,6 +22,7 @@ pub fn narrowest(cells: Cells) -> Size {
       every a in 0..b { are_apart(paint, a, b, width) }
     }
 
+    // Some stripe really is this narrow.
     invariant width == cells.size or not are_at_least(paint, width + 1)
 
     before = if cell == 0 { cells.size - 1 } else { cell - 1 }
