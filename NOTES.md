@@ -26,7 +26,8 @@
 - If several refusals apply, I get the first of these: a wrong command line, a number of directions
   that counting rules out, a width that no ring has or a search that gives up, a ring that's too
   small for `--tape`, and a marked stripe that's shorter than I asked. Counting needs no budget.
-- If the ring that I'd get without `--stripe` is wide enough, I get that ring and its count of steps.
+- If the ring that I'd get without `--stripe` is wide enough, I get that ring and its count of
+  steps.
 - With `--stripe widest`, a larger budget never gives a narrower ring.
 - Within the default budget, and in a few seconds, both a number and `widest` reach 7 cells for
   `9 360`, 8 for `10 360`, 9 for `12 360` and 5 for `12 3600`. With up to 6 sensors, that budget

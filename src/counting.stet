@@ -74,8 +74,8 @@ spec fn are_readings_of(sensors: SensorCount, paint: [Bool], readings: [Reading]
     }
 }
 
-// This is `ring.sees_paint` for a painting of any size. Cells can't hold them all, and "no such
-// ring" has to cover them all.
+// This is `ring.sees_paint` for a plain list. Both stay, since "no such ring" also has to cover
+// rings that are too large for Cells.
 spec fn is_over_paint(sensors: SensorCount, paint: [Bool], direction: Int, sensor: Int) -> Bool {
   paint.size > 0 and paint[(sensor * (paint.size / sensors) - direction).floor_mod(paint.size)]
 }
